@@ -1,0 +1,87 @@
+fn counts(ons: List<Size>, offs: List<Size>) -> Counts { Counts { ons, offs } }
+
+// Follows the bus from stop to stop, as a passenger would see it.
+fn could_have_happened(trip: Counts) -> Bool {
+  var aboard = 0
+  for stop in 0..trip.ons.size {
+    if trip.offs[stop] > aboard { return false }
+    aboard += trip.ons[stop] - trip.offs[stop]
+  }
+
+  aboard == 0
+}
+
+// Tries every load that the bus could have after each door movement.
+fn least_correction_by_search(trip: Counts) -> Int {
+  most = trip.ons.sum() + trip.offs.sum()
+  impossible = 1_000_000
+  var cost = List.filled_by(most + 1, load => if load == 0 { 0 } else { impossible })
+  for stop in 0..trip.ons.size {
+    var after_offs = List.filled(most + 1, impossible)
+    var after_ons = List.filled(most + 1, impossible)
+    for from in 0..=most {
+      for to in 0..=from {
+        after_offs[to] = min(after_offs[to], cost[from] + (from - to - trip.offs[stop]).abs())
+      }
+    }
+
+    for from in 0..=most {
+      for to in from..=most {
+        after_ons[to] = min(after_ons[to], after_offs[from] + (to - from - trip.ons[stop]).abs())
+      }
+    }
+
+    cost = after_ons
+  }
+
+  cost[0]
+}
+
+test "a consistent trip is left alone" {
+  trip = counts([5, 3, 0, 4, 0], [0, 2, 6, 0, 4])
+  expect balance(trip) == trip
+}
+
+test "the two totals meet, and larger counts take more of the correction" {
+  expect balance(counts([60, 30, 20, 0], [0, 10, 20, 60]))
+    == counts([54, 27, 18, 0], [0, 11, 22, 66])
+}
+
+test "a negative load is corrected even though the totals agree" {
+  expect balance(counts([8, 12, 0], [0, 12, 8])) == counts([10, 10, 0], [0, 10, 10])
+}
+
+test "nobody gets off at the first stop or on at the last" {
+  expect balance(counts([7, 0, 2], [1, 3, 4])) == counts([7, 0, 0], [0, 3, 4])
+}
+
+test "with nobody counted on, or nobody counted off, the bus is empty" {
+  empty = counts([0, 0, 0], [0, 0, 0])
+  expect balance(counts([4, 2, 0], [0, 0, 0])) == empty
+  expect balance(counts([0, 0, 0], [0, 4, 2])) == empty
+  expect balance(empty) == empty
+  expect balance(counts([], [])) == counts([], [])
+}
+
+test "corrections in opposite directions don't cancel" {
+  expect correction(counts([8, 12, 0], [0, 12, 8]), counts([10, 10, 0], [0, 10, 10])) == 8
+}
+
+test "any counts become a trip that could have happened" (stops: List<(u16, u16)>) {
+  trip = counts(stops.map(stop => Size(stop.0)), stops.map(stop => Size(stop.1)))
+  corrected = balance(trip)
+  expect could_have_happened(corrected)
+  expect balance(corrected) == corrected
+  for stop in 0..stops.size {
+    expect trip.ons[stop] > 0 or corrected.ons[stop] == 0
+    expect trip.offs[stop] > 0 or corrected.offs[stop] == 0
+  }
+}
+
+type Few = Int where 0 <= it <= 6
+type ShortTrip = List<(Few, Few)> where it.size <= 8
+
+test "no smaller correction would do" (stops: ShortTrip) {
+  trip = counts(stops.map(stop => Size(stop.0)), stops.map(stop => Size(stop.1)))
+  expect correction(trip, balance(trip)) == least_correction_by_search(trip)
+}
