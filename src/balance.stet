@@ -3,23 +3,92 @@
 // Scaling all the ons and all the offs to one total makes everyone get off, but may leave a
 // negative load along the way. So the trip is cut into runs, at the points where that would happen,
 // and each run is scaled by itself. The bus is empty between one run and the next.
+part proofs/balance
 
 // How many people got on and off at each of a trip's stops, in order.
 pub data Counts { ons: List<Size>, offs: List<Size> } where ons.size == offs.size
 
+// Nobody gets off who wasn't on the bus when it arrived, and everyone who boards gets off.
+pub spec fn is_consistent(trip: Counts) -> Bool {
+  trip.ons.sum() == trip.offs.sum()
+    and every stop in 0..trip.ons.size { trip.offs[..stop + 1].sum() <= trip.ons[..stop].sum() }
+}
+
+pub spec fn keeps_zeros(counted: [Size], corrected: [Size]) -> Bool {
+  counted.size == corrected.size and every at, count in counted { count > 0 or corrected[at] == 0 }
+}
+
+// The sum of the differences between two lists, item by item.
+pub spec fn distance(a: [Size], b: [Size]) -> Int {
+  claim result >= 0
+
+  if a.size == 0 or b.size == 0 { return 0 }
+  distance(a[..a.size - 1], b[..b.size - 1]) + (a[a.size - 1] - b[b.size - 1]).abs()
+}
+
+pub spec fn people_changed(counted: Counts, corrected: Counts) -> Int {
+  distance(counted.ons, corrected.ons) + distance(counted.offs, corrected.offs)
+}
+
 pub fn balance(counted: Counts) -> Counts {
+  claim result.ons.size == counted.ons.size
+  claim is_consistent(result)
+  claim if is_consistent(counted) { result == counted }
+
+  // Nobody is made up at a stop where nobody was counted.
+  claim keeps_zeros(counted.ons, result.ons) and keeps_zeros(counted.offs, result.offs)
+
+  // There's no way to make the trip consistent that changes fewer people.
+  claim every other: Counts {
+    if other.ons.size == counted.ons.size and is_consistent(other) {
+      people_changed(counted, result) <= people_changed(counted, other)
+    }
+  }
+
   // People get off before others get on. Pairing each stop's offs with the ons of the stop before
   // it lets a run end between the two.
-  balanced = balance_pairs(Counts { ons: [0] + counted.ons, offs: counted.offs + [0] })
-  Counts { ons: balanced.ons[1..], offs: balanced.offs[..counted.offs.size] }
+  pairs = Counts { ons: [0] + counted.ons, offs: counted.offs + [0] }
+  balanced = balance_pairs(pairs)
+  corrected = Counts { ons: balanced.ons[1..], offs: balanced.offs[..counted.offs.size] }
+  proof ends_are_empty(pairs, balanced)
+  proof pairing_keeps_consistency(corrected)
+  proof pairing_keeps_distance(counted, corrected)
+  prove every other: Counts {
+    if other.ons.size == counted.ons.size and is_consistent(other) {
+      people_changed(counted, corrected) <= people_changed(counted, other)
+    }
+  } by {
+    pairing_keeps_consistency(other)
+    pairing_keeps_distance(counted, other)
+    none_is_closer(
+      pairs.ons,
+      pairs.offs,
+      [0] + other.ons,
+      other.offs + [0],
+      people_changed(pairs, balanced),
+    )
+  }
+
+  prove if is_consistent(counted) { corrected == counted } by {
+    prove people_changed(counted, counted) == 0
+    same_at_no_distance(counted.ons, corrected.ons)
+    same_at_no_distance(counted.offs, corrected.offs)
+  }
+
+  corrected
 }
 
 // The number of people who were added to a count or taken from one.
 pub fn correction(counted: Counts, corrected: Counts) -> Size {
   require counted.ons.size == corrected.ons.size
+  claim result == people_changed(counted, corrected)
 
   var people: Size = 0
   for stop in 0..counted.ons.size {
+    invariant people
+      == distance(counted.ons[..stop], corrected.ons[..stop])
+        + distance(counted.offs[..stop], corrected.offs[..stop])
+
     people += (corrected.ons[stop] - counted.ons[stop]).abs()
     people += (corrected.offs[stop] - counted.offs[stop]).abs()
   }
@@ -28,13 +97,42 @@ pub fn correction(counted: Counts, corrected: Counts) -> Size {
 }
 
 fn balance_pairs(pairs: Counts) -> Counts {
+  claim result.ons.size == pairs.ons.size
+  claim is_balanced(result.ons, result.offs)
+  claim keeps_zeros(pairs.ons, result.ons) and keeps_zeros(pairs.offs, result.offs)
+  claim any turn in 0..=pairs.ons.size {
+    people_changed(pairs, result) == unavoidable(pairs.ons, pairs.offs, turn)
+  }
+
   var ons = List<Size>(), offs = List<Size>()
+
+  // The runs before this point have too many offs, and those after it have too many ons.
+  spec var turn = 0
   while ons.size < pairs.ons.size {
+    invariant 0 <= turn <= ons.size <= pairs.ons.size and offs.size == ons.size
+    invariant is_balanced(ons, offs)
+    invariant keeps_zeros(pairs.ons[..ons.size], ons) and keeps_zeros(pairs.offs[..ons.size], offs)
+    invariant turn == ons.size or is_never_overdrawn(pairs.ons[ons.size..], pairs.offs[ons.size..])
+    invariant distance(pairs.ons[..ons.size], ons) + distance(pairs.offs[..ons.size], offs)
+      == unavoidable(pairs.ons[..ons.size], pairs.offs[..ons.size], turn)
+
     start = ons.size
     end = start + first_run_size(pairs.ons[start..], pairs.offs[start..])
-    total = agreed_total(pairs.ons[start..end].sum(), pairs.offs[start..end].sum())
-    ons.append(scale(pairs.ons[start..end], total))
-    offs.append(scale(pairs.offs[start..end], total))
+    prove pairs.ons[start..][..end - start] == pairs.ons[start..end]
+      and pairs.offs[start..][..end - start] == pairs.offs[start..end]
+    prove pairs.ons[start..][end - start..] == pairs.ons[end..]
+      and pairs.offs[start..][end - start..] == pairs.offs[end..]
+    run = balance_run(pairs.ons[start..end], pairs.offs[start..end])
+    proof join_balanced(ons, offs, run.ons, run.offs)
+    proof distance_joins(pairs.ons[..start], pairs.ons[start..end], ons, run.ons)
+    proof distance_joins(pairs.offs[..start], pairs.offs[start..end], offs, run.offs)
+    prove pairs.ons[..start] + pairs.ons[start..end] == pairs.ons[..end]
+    prove pairs.offs[..start] + pairs.offs[start..end] == pairs.offs[..end]
+    spec has_extra_offs = pairs.offs[start..end].sum() > pairs.ons[start..end].sum()
+    prove if has_extra_offs { turn == start }
+    spec turn = if has_extra_offs { end } else { turn }
+    ons.append(run.ons)
+    offs.append(run.offs)
   }
 
   Counts { ons, offs }
@@ -43,26 +141,93 @@ fn balance_pairs(pairs: Counts) -> Counts {
 // The first run ends where the ratio of offs to ons so far is highest. No earlier point has a
 // higher one, so once the run is scaled to a ratio of 1, the offs never get ahead of the ons.
 fn first_run_size(ons: [Size], offs: [Size]) -> Size {
-  var size: Size = 0, run_on = 0, run_off = 0, on = 0, off = 0
-  for at in 0..ons.size {
-    on += ons[at]
-    off += offs[at]
-    if off * run_on >= on * run_off { (size, run_on, run_off) = (at + 1, on, off) }
+  require ons.size == offs.size > 0
+  claim 0 < result <= ons.size
+  claim is_run(ons[..result], offs[..result])
+  claim if offs[..result].sum() <= ons[..result].sum() {
+    is_never_overdrawn(ons[result..], offs[result..])
   }
 
+  var size: Size = 0, run_on: Size = 0, run_off: Size = 0, on: Size = 0, off: Size = 0
+  for at in 0..ons.size {
+    invariant size <= at and (at == 0 or size > 0)
+    invariant on == ons[..at].sum() and off == offs[..at].sum()
+    invariant run_on == ons[..size].sum() and run_off == offs[..size].sum()
+    invariant run_on + run_off > 0 or on + off == 0
+    invariant ratios_are_within(ons, offs, at, run_on, run_off)
+
+    on += ons[at]
+    off += offs[at]
+    if off * run_on >= on * run_off {
+      proof higher_ratio(ons, offs, at, run_on, run_off, on, off)
+      (size, run_on, run_off) = (at + 1, on, off)
+    }
+  }
+
+  proof rest_after_run(ons, offs, size)
   size
+}
+
+fn balance_run(ons: [Size], offs: [Size]) -> Counts {
+  require ons.size == offs.size
+  proved require is_run(ons, offs)
+  claim result.ons.size == ons.size
+  claim is_balanced(result.ons, result.offs)
+  claim keeps_zeros(ons, result.ons) and keeps_zeros(offs, result.offs)
+  claim distance(ons, result.ons) + distance(offs, result.offs) == (ons.sum() - offs.sum()).abs()
+
+  total = agreed_total(ons.sum(), offs.sum())
+  run = Counts { ons: scale(ons, total), offs: scale(offs, total) }
+  prove every end in 0..=ons.size { run.offs[..end].sum() <= run.ons[..end].sum() } by {
+    portion_keeps_order(offs[..end].sum(), offs.sum(), ons[..end].sum(), ons.sum(), total)
+  }
+
+  run
 }
 
 // The harmonic mean, which moves both totals by the same percentage. It's 0 if either of them is,
 // since there's then nothing to scale up.
-fn agreed_total(on: Size, off: Size) -> Size { share(2 * on, on + off, off) }
+fn agreed_total(on: Size, off: Size) -> Size {
+  claim min(on, off) <= result <= max(on, off)
+  claim if on == 0 or off == 0 { result == 0 }
+
+  share(2 * on, on + off, off)
+}
 
 // Scales the counts so that they add up to `target`. It rounds the running total and not each
 // count, so that rounding errors can't build up in the load.
 fn scale(counts: [Size], target: Size) -> List<Size> {
-  total = counts.sum()
+  proved require counts.sum() > 0 or target == 0
+  claim result.size == counts.size and result.sum() == target
+  claim every end in 0..=counts.size {
+    result[..end].sum() == portion(counts[..end].sum(), counts.sum(), target)
+  }
+
+  claim keeps_zeros(counts, result)
+  claim distance(counts, result) == (target - counts.sum()).abs()
+
+  // Each count ends up less than one person away from its exact share.
+  claim every at, count in counts {
+    count == 0 or (result[at] * counts.sum() - count * target).abs() < counts.sum()
+  }
+
+  total: Size = counts.sum()
   var scaled = List<Size>(), so_far: Size = 0, given: Size = 0
-  for count in counts {
+  for at, count in counts {
+    invariant scaled.size == at and so_far == counts[..at].sum()
+    invariant given == scaled.sum() == portion(so_far, total, target)
+    invariant every end in 0..=at {
+      scaled[..end].sum() == portion(counts[..end].sum(), total, target)
+    }
+
+    invariant keeps_zeros(counts[..at], scaled)
+    invariant distance(counts[..at], scaled)
+      == if target >= total { given - so_far } else { so_far - given }
+    invariant every done in 0..at {
+      counts[done] == 0 or (scaled[done] * total - counts[done] * target).abs() < total
+    }
+
+    proof portion_steps(so_far, count, total, target)
     so_far += count
     due = share(so_far, total, target)
     scaled.push(due - given)
@@ -74,5 +239,7 @@ fn scale(counts: [Size], target: Size) -> List<Size> {
 
 // `part / whole` of the target, to the nearest person.
 fn share(part: Size, whole: Size, target: Size) -> Size {
+  claim result == portion(part, whole, target)
+
   if whole == 0 { 0 } else { (2 * part * target + whole) / (2 * whole) }
 }

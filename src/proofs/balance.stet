@@ -1,0 +1,210 @@
+// The terms and lemmas that prove `balance`. Apart from the lemmas about pairing, `ons` and `offs`
+// are pairs, in which the ons at an index happen before the offs at that index.
+part of balance
+
+spec fn is_never_overdrawn(ons: [Size], offs: [Size]) -> Bool {
+  ons.size == offs.size and every end in 0..=ons.size { offs[..end].sum() <= ons[..end].sum() }
+}
+
+spec fn is_balanced(ons: [Size], offs: [Size]) -> Bool {
+  is_never_overdrawn(ons, offs) and ons.sum() == offs.sum()
+}
+
+// Up to `limit`, the ratio of offs to ons so far is never above `off / on`.
+spec fn ratios_are_within(ons: [Size], offs: [Size], limit: Int, on: Int, off: Int) -> Bool {
+  limit <= ons.size == offs.size
+    and every end in 0..=limit { offs[..end].sum() * on <= ons[..end].sum() * off }
+}
+
+spec fn is_run(ons: [Size], offs: [Size]) -> Bool {
+  ratios_are_within(ons, offs, ons.size, ons.sum(), offs.sum())
+}
+
+// The extra offs before `turn`, and the extra ons after it. Any correction has to undo both.
+spec fn unavoidable(ons: [Size], offs: [Size], turn: Int) -> Int {
+  if not 0 <= turn <= ons.size == offs.size { return 0 }
+  offs[..turn].sum() - ons[..turn].sum() + ons[turn..].sum() - offs[turn..].sum()
+}
+
+spec fn portion(part: Int, whole: Int, target: Int) -> Int {
+  if whole <= 0 { 0 } else { (2 * part * target + whole) / (2 * whole) }
+}
+
+// Rounding
+
+proof fn portion_steps(part: Int, step: Int, whole: Int, target: Int) {
+  require part >= 0 and step >= 0 and target >= 0 and part + step <= whole
+
+  spec gain = portion(part + step, whole, target) - portion(part, whole, target)
+  claim if target >= whole { gain >= step } else { 0 <= gain <= step }
+  claim step == 0 or (gain * whole - step * target).abs() < whole
+}
+
+proof fn portion_keeps_order(a: Int, a_whole: Int, b: Int, b_whole: Int, target: Int) {
+  require 0 <= a <= a_whole and 0 <= b <= b_whole and target >= 0
+  require target == 0 or (a_whole > 0 and b_whole > 0)
+  require a * b_whole <= b * a_whole
+  claim portion(a, a_whole, target) <= portion(b, b_whole, target)
+
+  if a_whole > 0 and b_whole > 0 {
+    spec people = portion(a, a_whole, target)
+    prove 2 * a_whole * people <= 2 * a * target + a_whole
+    prove 2 * a_whole * people * b_whole <= (2 * a * target + a_whole) * b_whole
+    prove a * b_whole * target <= b * a_whole * target
+    prove a_whole * (2 * b_whole * people) <= a_whole * (2 * b * target + b_whole)
+    prove 2 * b_whole * people <= 2 * b * target + b_whole
+  }
+}
+
+// Runs
+
+proof fn ratio_is_transitive(a_on: Int, a_off: Int, b_on: Int, b_off: Int, c_on: Int, c_off: Int) {
+  require a_on >= 0 and a_off >= 0 and b_on >= 0 and b_off >= 0 and c_on >= 0 and c_off >= 0
+  require b_on + b_off > 0 or a_on + a_off == 0
+  require a_off * b_on <= a_on * b_off and b_off * c_on <= b_on * c_off
+  claim a_off * c_on <= a_on * c_off
+}
+
+proof fn higher_ratio(
+  ons: [Size],
+  offs: [Size],
+  limit: Int,
+  run_on: Size,
+  run_off: Size,
+  on: Size,
+  off: Size,
+) {
+  require 0 <= limit and ratios_are_within(ons, offs, limit, run_on, run_off)
+  require run_on + run_off > 0 or ons[..limit].sum() + offs[..limit].sum() == 0
+  require off * run_on >= on * run_off
+  claim ratios_are_within(ons, offs, limit, on, off)
+
+  prove every end in 0..=limit { offs[..end].sum() * on <= ons[..end].sum() * off } by {
+    ratio_is_transitive(ons[..end].sum(), offs[..end].sum(), run_on, run_off, on, off)
+  }
+}
+
+proof fn rest_of_ratio(run_on: Int, run_off: Int, on: Int, off: Int) {
+  require 0 <= run_off <= run_on and run_on > 0 and on >= 0 and off >= 0
+  require (run_off + off) * run_on <= (run_on + on) * run_off
+  claim off <= on
+}
+
+proof fn rest_after_run(ons: [Size], offs: [Size], size: Int) {
+  require 0 <= size <= ons.size == offs.size
+  require ratios_are_within(ons, offs, ons.size, ons[..size].sum(), offs[..size].sum())
+  require ons[..size].sum() + offs[..size].sum() > 0 or ons.sum() + offs.sum() == 0
+  claim if offs[..size].sum() <= ons[..size].sum() { is_never_overdrawn(ons[size..], offs[size..]) }
+
+  if offs[..size].sum() <= ons[..size].sum() {
+    prove every end in 0..=ons.size - size {
+      offs[size..][..end].sum() <= ons[size..][..end].sum()
+    } by {
+      prove ons[..size + end].sum() == ons[..size].sum() + ons[size..][..end].sum()
+      prove offs[..size + end].sum() == offs[..size].sum() + offs[size..][..end].sum()
+      if ons[..size].sum() > 0 {
+        rest_of_ratio(
+          ons[..size].sum(),
+          offs[..size].sum(),
+          ons[size..][..end].sum(),
+          offs[size..][..end].sum(),
+        )
+      }
+    }
+  }
+}
+
+proof fn join_balanced(ons: [Size], offs: [Size], more_ons: [Size], more_offs: [Size]) {
+  require is_balanced(ons, offs) and is_balanced(more_ons, more_offs)
+  claim is_balanced(ons + more_ons, offs + more_offs)
+
+  prove every end in 0..=ons.size + more_ons.size {
+    (offs + more_offs)[..end].sum() <= (ons + more_ons)[..end].sum()
+  } by {
+    if end <= ons.size {
+      prove (ons + more_ons)[..end] == ons[..end] and (offs + more_offs)[..end] == offs[..end]
+    } else {
+      prove (ons + more_ons)[..end] == ons + more_ons[..end - ons.size]
+      prove (offs + more_offs)[..end] == offs + more_offs[..end - ons.size]
+    }
+  }
+}
+
+// Distances
+
+proof fn distance_joins(a: [Size], more_a: [Size], b: [Size], more_b: [Size]) {
+  require a.size == b.size and more_a.size == more_b.size
+  claim distance(a + more_a, b + more_b) == distance(a, b) + distance(more_a, more_b)
+
+  if more_a.size > 0 {
+    distance_joins(a, more_a[..more_a.size - 1], b, more_b[..more_b.size - 1])
+  }
+}
+
+proof fn distance_covers_sums(a: [Size], b: [Size]) {
+  require a.size == b.size
+  claim distance(a, b) >= (a.sum() - b.sum()).abs()
+}
+
+proof fn same_at_no_distance(a: [Size], b: [Size]) {
+  require a.size == b.size
+  claim (distance(a, b) == 0) == (a == b)
+}
+
+proof fn distance_covers_halves(a: [Size], b: [Size], turn: Int) {
+  require 0 <= turn <= a.size == b.size
+  claim distance(a, b)
+    >= (a[..turn].sum() - b[..turn].sum()).abs() + (a[turn..].sum() - b[turn..].sum()).abs()
+
+  prove a[..turn] + a[turn..] == a and b[..turn] + b[turn..] == b
+
+  distance_joins(a[..turn], a[turn..], b[..turn], b[turn..])
+  distance_covers_sums(a[..turn], b[..turn])
+  distance_covers_sums(a[turn..], b[turn..])
+}
+
+proof fn none_is_closer(
+  ons: [Size],
+  offs: [Size],
+  other_ons: [Size],
+  other_offs: [Size],
+  people: Int,
+) {
+  require ons.size == offs.size == other_ons.size and is_balanced(other_ons, other_offs)
+  require any turn in 0..=ons.size { people == unavoidable(ons, offs, turn) }
+  claim people <= distance(ons, other_ons) + distance(offs, other_offs)
+
+  prove every turn in 0..=ons.size {
+    unavoidable(ons, offs, turn) <= distance(ons, other_ons) + distance(offs, other_offs)
+  } by {
+    distance_covers_halves(ons, other_ons, turn)
+    distance_covers_halves(offs, other_offs, turn)
+  }
+}
+
+// Pairing
+
+proof fn ends_are_empty(pairs: Counts, balanced: Counts) {
+  require keeps_zeros(pairs.ons, balanced.ons) and keeps_zeros(pairs.offs, balanced.offs)
+  require pairs.ons.size > 0 and pairs.ons[0] == 0 and pairs.offs[pairs.offs.size - 1] == 0
+  claim balanced.ons == [0] + balanced.ons[1..]
+  claim balanced.offs == balanced.offs[..pairs.offs.size - 1] + [0]
+}
+
+proof fn pairing_keeps_consistency(trip: Counts) {
+  claim is_consistent(trip) == is_balanced([0] + trip.ons, trip.offs + [0])
+
+  prove every stop in 0..trip.ons.size {
+    ([0] + trip.ons)[..stop + 1].sum() == trip.ons[..stop].sum()
+      and (trip.offs + [0])[..stop + 1].sum() == trip.offs[..stop + 1].sum()
+  }
+}
+
+proof fn pairing_keeps_distance(a: Counts, b: Counts) {
+  require a.ons.size == b.ons.size
+  claim people_changed(a, b)
+    == distance([0] + a.ons, [0] + b.ons) + distance(a.offs + [0], b.offs + [0])
+
+  distance_joins([0], a.ons, [0], b.ons)
+  distance_joins(a.offs, [0], b.offs, [0])
+}
