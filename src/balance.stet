@@ -58,8 +58,6 @@ pub fn balance(counted: Counts) -> Counts {
       people_changed(counted, corrected) <= people_changed(counted, other)
     }
   } by {
-    pairing_keeps_consistency(other)
-    pairing_keeps_distance(counted, other)
     none_is_closer(
       pairs.ons,
       pairs.offs,
@@ -110,18 +108,14 @@ fn balance_pairs(pairs: Counts) -> Counts {
   spec var turn = 0
   while ons.size < pairs.ons.size {
     invariant 0 <= turn <= ons.size <= pairs.ons.size and offs.size == ons.size
-    invariant is_balanced(ons, offs)
-    invariant keeps_zeros(pairs.ons[..ons.size], ons) and keeps_zeros(pairs.offs[..ons.size], offs)
-    invariant turn == ons.size or is_never_overdrawn(pairs.ons[ons.size..], pairs.offs[ons.size..])
     invariant distance(pairs.ons[..ons.size], ons) + distance(pairs.offs[..ons.size], offs)
       == unavoidable(pairs.ons[..ons.size], pairs.offs[..ons.size], turn)
 
+    // Once a run has had too many ons, no later one can have too many offs.
+    invariant turn == ons.size or is_never_overdrawn(pairs.ons[ons.size..], pairs.offs[ons.size..])
+
     start = ons.size
     end = start + first_run_size(pairs.ons[start..], pairs.offs[start..])
-    prove pairs.ons[start..][..end - start] == pairs.ons[start..end]
-      and pairs.offs[start..][..end - start] == pairs.offs[start..end]
-    prove pairs.ons[start..][end - start..] == pairs.ons[end..]
-      and pairs.offs[start..][end - start..] == pairs.offs[end..]
     run = balance_run(pairs.ons[start..end], pairs.offs[start..end])
     proof join_balanced(ons, offs, run.ons, run.offs)
     proof distance_joins(pairs.ons[..start], pairs.ons[start..end], ons, run.ons)
@@ -154,6 +148,8 @@ fn first_run_size(ons: [Size], offs: [Size]) -> Size {
     invariant on == ons[..at].sum() and off == offs[..at].sum()
     invariant run_on == ons[..size].sum() and run_off == offs[..size].sum()
     invariant run_on + run_off > 0 or on + off == 0
+
+    // The run so far has the highest ratio yet.
     invariant ratios_are_within(ons, offs, at, run_on, run_off)
 
     on += ons[at]

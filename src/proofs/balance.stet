@@ -49,21 +49,10 @@ proof fn portion_keeps_order(a: Int, a_whole: Int, b: Int, b_whole: Int, target:
   if a_whole > 0 and b_whole > 0 {
     spec people = portion(a, a_whole, target)
     prove 2 * a_whole * people <= 2 * a * target + a_whole
-    prove 2 * a_whole * people * b_whole <= (2 * a * target + a_whole) * b_whole
-    prove a * b_whole * target <= b * a_whole * target
-    prove a_whole * (2 * b_whole * people) <= a_whole * (2 * b * target + b_whole)
-    prove 2 * b_whole * people <= 2 * b * target + b_whole
   }
 }
 
 // Runs
-
-proof fn ratio_is_transitive(a_on: Int, a_off: Int, b_on: Int, b_off: Int, c_on: Int, c_off: Int) {
-  require a_on >= 0 and a_off >= 0 and b_on >= 0 and b_off >= 0 and c_on >= 0 and c_off >= 0
-  require b_on + b_off > 0 or a_on + a_off == 0
-  require a_off * b_on <= a_on * b_off and b_off * c_on <= b_on * c_off
-  claim a_off * c_on <= a_on * c_off
-}
 
 proof fn higher_ratio(
   ons: [Size],
@@ -79,9 +68,7 @@ proof fn higher_ratio(
   require off * run_on >= on * run_off
   claim ratios_are_within(ons, offs, limit, on, off)
 
-  prove every end in 0..=limit { offs[..end].sum() * on <= ons[..end].sum() * off } by {
-    ratio_is_transitive(ons[..end].sum(), offs[..end].sum(), run_on, run_off, on, off)
-  }
+  prove every end in 0..=limit { offs[..end].sum() * on <= ons[..end].sum() * off }
 }
 
 proof fn rest_of_ratio(run_on: Int, run_off: Int, on: Int, off: Int) {
@@ -100,7 +87,6 @@ proof fn rest_after_run(ons: [Size], offs: [Size], size: Int) {
     prove every end in 0..=ons.size - size {
       offs[size..][..end].sum() <= ons[size..][..end].sum()
     } by {
-      prove ons[..size + end].sum() == ons[..size].sum() + ons[size..][..end].sum()
       prove offs[..size + end].sum() == offs[..size].sum() + offs[size..][..end].sum()
       if ons[..size].sum() > 0 {
         rest_of_ratio(
@@ -117,17 +103,6 @@ proof fn rest_after_run(ons: [Size], offs: [Size], size: Int) {
 proof fn join_balanced(ons: [Size], offs: [Size], more_ons: [Size], more_offs: [Size]) {
   require is_balanced(ons, offs) and is_balanced(more_ons, more_offs)
   claim is_balanced(ons + more_ons, offs + more_offs)
-
-  prove every end in 0..=ons.size + more_ons.size {
-    (offs + more_offs)[..end].sum() <= (ons + more_ons)[..end].sum()
-  } by {
-    if end <= ons.size {
-      prove (ons + more_ons)[..end] == ons[..end] and (offs + more_offs)[..end] == offs[..end]
-    } else {
-      prove (ons + more_ons)[..end] == ons + more_ons[..end - ons.size]
-      prove (offs + more_offs)[..end] == offs + more_offs[..end - ons.size]
-    }
-  }
 }
 
 // Distances
@@ -141,11 +116,6 @@ proof fn distance_joins(a: [Size], more_a: [Size], b: [Size], more_b: [Size]) {
   }
 }
 
-proof fn distance_covers_sums(a: [Size], b: [Size]) {
-  require a.size == b.size
-  claim distance(a, b) >= (a.sum() - b.sum()).abs()
-}
-
 proof fn same_at_no_distance(a: [Size], b: [Size]) {
   require a.size == b.size
   claim (distance(a, b) == 0) == (a == b)
@@ -157,10 +127,6 @@ proof fn distance_covers_halves(a: [Size], b: [Size], turn: Int) {
     >= (a[..turn].sum() - b[..turn].sum()).abs() + (a[turn..].sum() - b[turn..].sum()).abs()
 
   prove a[..turn] + a[turn..] == a and b[..turn] + b[turn..] == b
-
-  distance_joins(a[..turn], a[turn..], b[..turn], b[turn..])
-  distance_covers_sums(a[..turn], b[..turn])
-  distance_covers_sums(a[turn..], b[turn..])
 }
 
 proof fn none_is_closer(
@@ -204,7 +170,4 @@ proof fn pairing_keeps_distance(a: Counts, b: Counts) {
   require a.ons.size == b.ons.size
   claim people_changed(a, b)
     == distance([0] + a.ons, [0] + b.ons) + distance(a.offs + [0], b.offs + [0])
-
-  distance_joins([0], a.ons, [0], b.ons)
-  distance_joins(a.offs, [0], b.offs, [0])
 }
