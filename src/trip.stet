@@ -1,0 +1,113 @@
+// One run of one bus: what was counted, what that's corrected to, and the load along the way.
+import time
+import ./balance { Counts }
+
+// Beyond this many ons and offs in one trip, balancing could overflow.
+pub const max_people = 1_000_000_000
+
+// The time since the service day began. As in a timetable, 25:10 is 01:10 on the next morning.
+pub type Seconds = Int where 0 <= it < 48 * 3600
+
+// `label` tells apart two buses that leave together, and is usually empty.
+pub data Departure { date: time.Date, time: Seconds, label: Text = "" }
+pub Departure is Ordered
+
+// The allowed correction, as a percentage of the ons and offs that were counted.
+pub type Allowance = Int where 0 <= it <= 100
+
+// The people aboard as the bus leaves a stop. By the raw counts, that can be negative.
+pub data Load { people: Size, raw: Int }
+
+// How many people the corrections added to this load, or took from it.
+pub fn Load.shift(self) -> Size { (@people - @raw).abs() }
+
+pub type Trip {
+  pub readonly departure: Departure,
+  // The positions on the route of the stops that were served, in rising order. The other lists
+  // have an item for each of these.
+  pub readonly stops: List<Size>,
+  pub readonly raw: Counts,
+  pub readonly corrected: Counts,
+  pub readonly loads: List<Load>,
+  pub readonly people_counted: Size,
+  pub readonly people_changed: Size,
+}
+  claim @stops.size == @raw.ons.size == @corrected.ons.size == @loads.size
+  claim balance.is_consistent(@corrected)
+  claim if balance.is_consistent(@raw) { @corrected == @raw }
+  claim @people_counted == @raw.ons.sum() + @raw.offs.sum()
+  claim @people_changed == balance.people_changed(@raw, @corrected)
+  claim every visit, load in @loads {
+    load.people == aboard_after(@corrected, visit) and load.raw == aboard_after(@raw, visit)
+  }
+
+pub spec fn aboard_after(counts: Counts, visit: Int) -> Int {
+  if not 0 <= visit < counts.ons.size { return 0 }
+  counts.ons[..visit + 1].sum() - counts.offs[..visit + 1].sum()
+}
+
+pub fn Trip.new(take departure: Departure, take stops: List<Size>, take raw: Counts) -> Trip {
+  require stops.size == raw.ons.size
+  claim result.raw == raw and result.stops == stops and result.departure == departure
+
+  // A trip is never excluded if there's any consistent version of it within the allowance.
+  claim every other: Counts, allowance: Allowance {
+    if other.ons.size == raw.ons.size
+        and balance.is_consistent(other)
+        and 100 * balance.people_changed(raw, other)
+          <= allowance * (raw.ons.sum() + raw.offs.sum()) {
+      result.is_usable(allowance)
+    }
+  }
+
+  corrected = balance.balance(raw)
+  Trip {
+    loads: running_loads(raw, corrected),
+    people_counted: raw.ons.sum() + raw.offs.sum(),
+    people_changed: balance.correction(raw, corrected),
+    departure,
+    stops,
+    raw,
+    corrected,
+  }
+}
+
+fn running_loads(raw: Counts, corrected: Counts) -> List<Load> {
+  require raw.ons.size == corrected.ons.size
+  claim result.size == raw.ons.size
+  claim every visit, load in result {
+    load.people == aboard_after(corrected, visit) and load.raw == aboard_after(raw, visit)
+  }
+
+  var loads = List<Load>(), load = Load { people: 0, raw: 0 }
+  for visit in 0..raw.ons.size {
+    invariant load.people == aboard_after(corrected, visit - 1)
+    invariant load.raw == aboard_after(raw, visit - 1)
+
+    load.people = load.people - corrected.offs[visit] + corrected.ons[visit]
+    load.raw = load.raw - raw.offs[visit] + raw.ons[visit]
+    loads.push(load)
+  }
+
+  loads
+}
+
+pub fn Trip.is_usable(self, allowance: Allowance) -> Bool {
+  claim result
+    == (100 * balance.people_changed(@raw, @corrected)
+      <= allowance * (@raw.ons.sum() + @raw.offs.sum()))
+
+  @percent_changed() <= allowance
+}
+
+// This rounds up, so it's the lowest allowance under which the trip is usable.
+pub fn Trip.percent_changed(self) -> Size {
+  if @people_changed == 0 { 0 } else { (100 * @people_changed).ceil_div(@people_counted) }
+}
+
+// The load between this stop of the route and the next, or none if the trip doesn't run there. A
+// bus that skips a stop carries its load past it.
+pub fn Trip.load_leaving(self, stop: Size) -> Load? {
+  visits = @stops.partition_point(served => served <= stop)
+  if 0 < visits < @stops.size { @loads[visits - 1] } else { none }
+}
