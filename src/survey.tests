@@ -1,0 +1,129 @@
+const header = "route,date,departure,sequence,stop,on,off\n"
+
+fn routes_in(files: [Str]) -> List<Route> {
+  var survey = Survey.new()
+  for text in files { survey.add_csv(text) }
+  survey.into_routes()
+}
+
+fn complaint(text: Str) -> Text {
+  _ = routes_in([text]) catch e { return e.message().unquoted() }
+  "no complaint"
+}
+
+test "rows in any order become trips in order of departure, with their stops in order" {
+  rows = """
+    7,2026-03-03,6:00,20,Mill,0,4
+    7,2026-03-02,25:10,30,Quay,0,2
+    7,2026-03-02,25:10,5,Depot,3,0
+    7,2026-03-03,06:00:00,5,Depot,4,0
+    """
+  [only] = routes_in([header + rows]) else panic("there's one route")
+  expect only.stops.map(stop => stop.name) == ["Depot", "Mill", "Quay"]
+  expect only.trips.map(run => (run.departure.date.day, run.departure.time / 60))
+    == [(2, 25 * 60 + 10), (3, 6 * 60)]
+  expect only.trips[0].stops == [0, 2] and only.trips[1].stops == [0, 1]
+  expect only.trips[0].raw == Counts { ons: [3, 0], offs: [0, 2] }
+}
+
+test "directions are separate routes, and a trip label separates buses that leave together" {
+  routes = routes_in([
+    """
+      route,direction,trip,date,departure,sequence,stop,on,off
+      7,out,a,2026-03-02,08:00,1,Depot,0,0
+      7,out,b,2026-03-02,08:00,1,Depot,0,0
+      7,back,a,2026-03-02,08:00,1,Quay,0,0
+      """,
+  ])
+  expect routes.map(one => (one.name, one.trips.size)) == [("7 out", 2), ("7 back", 1)]
+}
+
+test "a trip can be spread over files, and a loop can visit a stop twice" {
+  routes = routes_in([
+    header + "7,2026-03-02,08:00,1,Depot,2,0",
+    header + "7,2026-03-02,08:00,2,Depot,0,2",
+  ])
+  expect routes[0].trips.size == 1 and routes[0].stops.size == 2
+}
+
+test "a spreadsheet's export is read" {
+  text = "\u{feff}Off; ON ;Stop;Sequence;Departure;Date;Route;Surveyor\r\n"
+    + "1; 3 ;\"Mill; north\";1;08:00;2026-03-02;7;Ann\r\n;;;;;;;\r\n"
+  routes = routes_in([text])
+  expect routes[0].stops[0].name == "Mill; north"
+  expect routes[0].trips[0].raw == Counts { ons: [3], offs: [1] }
+}
+
+test "a bad cell is refused, with its line" {
+  expect complaint(header + "7,2026-02-30,08:00,1,Mill,1,0")
+    == "line 2: column date should be a date such as 2026-03-02, not 2026-02-30"
+  expect complaint(header + "7,2026-03-02,08:00,1,,1,0")
+    == `line 2: column stop should be a name, not ""`
+
+  count = each("-1", "1.5", "many", "99999999999999999999")
+  expect complaint(header + "\n7,2026-03-02,08:00,1,Mill,{count},0")
+    == "line 3: column on should be a whole number, 0 or more, not {count}"
+}
+
+test "a count that's left blank isn't taken for 0" {
+  expect complaint(header + "7,2026-03-02,08:00,1,Mill,1,")
+    == `line 2: column off should be a whole number, 0 or more, not ""`
+}
+
+test "only real times are read" {
+  expect parse_time("47:59:59") == 48 * 3600 - 1 and parse_time("0:00") == 0
+  expect parse_time(each("48:00", "8:60", "8:5", "8", ":30", "-1:00", "8:00:", "8:00:00:00"))
+    is none
+}
+
+test "rows that contradict each other are refused" {
+  first = header + "7,2026-03-02,08:00,1,Mill,1,0\n"
+  expect complaint(first + "7,2026-03-02,08:00,1,Mill,2,0")
+    == "line 3: this trip already has a row for stop 1"
+  expect complaint(first + "7,2026-03-02,09:00,1,Quay,2,0")
+    == "line 3: stop 1 of this route is Quay here, but was Mill before"
+}
+
+test "a trip's counts can add up to a billion, and no more" {
+  first = header + "7,2026-03-02,08:00,1,Mill,600000000,0\n7,2026-03-02,08:00,2,Quay,"
+  expect routes_in([first + "0,400000000"])[0].trips[0].people_counted == max_people
+  expect complaint(first + each("0,400000001", "400000001,0", "9223372036854775807,1"))
+    == "line 3: this trip's counts add up to more than a billion"
+}
+
+test "a file that isn't a table of counts is refused" {
+  expect complaint("") == "line 1: there's no column called route"
+  expect complaint("route,date,departure,sequence,stop,on\n")
+    == "line 1: there's no column called off"
+  expect complaint(header + "7,\"2026") == "line 2: a quote isn't closed"
+}
+
+test "no text in a cell causes a panic" (cell: Text, column: u8) {
+  var cells: List<Text> = ["7", "2026-03-02", "08:00", "1", "Mill", "1", "0"]
+  cells[column % 7] = cell
+  _ = complaint(header + cells.join(","))
+}
+
+test "every row ends up in its trip, unchanged" (rows: Map<(Bool, u8, u8), (u16, u16)>) {
+  var text = Text(header)
+  for (is_late, day, sequence), (on, off) in rows {
+    text.add("{day % 2},2026-03-0{1 + day / 2 % 8},{day / 16}:{if is_late { 30 } else { 10 }},")
+    text.add("{sequence},Stop {sequence},{on},{off}\n")
+  }
+
+  var found = Map<(Bool, u8, u8), (u16, u16)>()
+  for one in routes_in([text]) {
+    for run in one.trips {
+      (date, at) = (run.departure.date, run.departure.time)
+      day = u8(
+        (one.name.to_int() else panic("it's 0 or 1")) + 2 * (date.day - 1) + 16 * (at / 3600)
+      )
+      for visit, stop in run.stops {
+        key = (at % 3600 == 1800, day, u8(one.stops[stop].sequence))
+        found[key] = (u16(run.raw.ons[visit]), u16(run.raw.offs[visit]))
+      }
+    }
+  }
+
+  expect found == rows
+}
