@@ -1,0 +1,88 @@
+// Averages a route's trips into typical hours.
+import ./trip { Allowance, Departure, Load, Trip }
+
+pub table Days | title: Str {
+  weekdays     | "Mon-Fri"
+  saturdays    | "Sat"
+  sundays      | "Sun"
+}
+
+// `trips` has the positions of all the trips that leave in this hour, including excluded ones.
+pub data Hour { days: Days, hour: Int, trips: List<Size> }
+
+// The loads of some trips on one leg, added up. Shifts in opposite directions don't cancel.
+pub data Tally { trips: Size = 0, people: Size = 0, shift: Size = 0 }
+
+pub fn Tally.of(load: Load) -> Tally {
+  Tally { trips: 1, people: load.people, shift: load.shift() }
+}
+
+// The average load, to the nearest person.
+pub fn Tally.load(self) -> Size {
+  require @trips > 0
+  claim 2 * (result * @trips - @people).abs() <= @trips
+
+  (2 * @people + @trips) / (2 * @trips)
+}
+
+// How much of the load rests on corrections. It rounds up, so only an untouched load shows 0.
+pub fn Tally.percent_corrected(self) -> Size {
+  claim result <= 100 and (result == 0) == (@shift == 0)
+
+  if @shift == 0 { 0 } else { (100 * @shift).ceil_div(max(@people, @shift)) }
+}
+
+fn days_of(departure: Departure) -> Days {
+  match departure.date.weekday() {
+    6 => :saturdays
+    7 => :sundays
+    else => :weekdays
+  }
+}
+
+// The hours in which any trip leaves: weekdays first, and each kind of day from morning to night.
+pub fn hours_of(trips: [Trip]) -> List<Hour> {
+  var by_hour = Map<(Days, Int), List<Size>>()
+  for at, one in trips {
+    by_hour.get_or_insert((days_of(one.departure), one.departure.time / 3600), []).push(at)
+  }
+
+  var hours = by_hour.map((key, positions) => Hour { days: key.0, hour: key.1, trips: positions })
+  hours.sort_by(hour => (Int(hour.days), hour.hour))
+  hours
+}
+
+// What a trip should add to an average: nothing, unless it's usable and runs on that leg.
+pub spec fn contribution(one: Trip, stop: Size, allowance: Allowance) -> Load? {
+  if 100 * one.people_changed <= allowance * one.people_counted {
+    one.load_leaving(stop)
+  } else {
+    none
+  }
+}
+
+// Adds up the loads leaving a stop, of the usable trips among those at these positions.
+pub fn tally(trips: [Trip], positions: [Size], stop: Size, allowance: Allowance) -> Tally {
+  require positions.all(at => at < trips.size)
+  claim result.trips == positions.count(at => contribution(trips[at], stop, allowance) is not none)
+  claim result.people
+    == positions.sum(at => contribution(trips[at], stop, allowance)?.people else 0)
+  claim result.shift == positions.sum(at => {
+    if contribution(trips[at], stop, allowance) is some(load) {
+      (load.people - load.raw).abs()
+    } else {
+      0
+    }
+  })
+
+  var total = Tally {}
+  for at in positions {
+    if not trips[at].is_usable(allowance) { continue }
+    load = trips[at].load_leaving(stop) else continue
+    total.trips += 1
+    total.people += load.people
+    total.shift += load.shift()
+  }
+
+  total
+}

@@ -1,0 +1,55 @@
+import time
+import ./balance { Counts }
+
+// March 2026 begins on a Sunday.
+fn trip_at(day: time.Day, minute: Int, ons: List<Size>, offs: List<Size>) -> Trip {
+  departure = Departure { date: time.Date { year: 2026, month: 3, day }, time: 60 * minute }
+  Trip.new(departure, List.filled_by(ons.size, stop => stop), Counts { ons, offs })
+}
+
+fn carrying(on: Size, off: Size) -> Trip { trip_at(2, 0, [on, 0], [0, off]) }
+
+fn tally_of_all(trips: [Trip], stop: Size, allowance: Allowance) -> Tally {
+  tally(trips, List.filled_by(trips.size, at => Size(at)), stop, allowance)
+}
+
+test "trips are grouped by the kind of day and the hour in which they leave" {
+  trips = [(1, 480), (2, 539), (2, 540), (6, 1500), (6, 480), (7, 480)].map(
+    ((day, minute)) => trip_at(day, minute, [0], [0])
+  )
+  expect hours_of(trips) == [
+    Hour { days: :weekdays, hour: 8, trips: [1, 4] },
+    Hour { days: :weekdays, hour: 9, trips: [2] },
+    Hour { days: :weekdays, hour: 25, trips: [3] },
+    Hour { days: :saturdays, hour: 8, trips: [5] },
+    Hour { days: :sundays, hour: 8, trips: [0] },
+  ]
+}
+
+test "every trip is in exactly one hour" (departures: List<(time.Day, u8)>) {
+  trips = departures.map(((day, step)) => trip_at(day, 10 * Int(step), [0], [0]))
+  expect hours_of(trips).flat_map(hour => hour.trips).sorted()
+    == List.filled_by(trips.size, at => Size(at))
+}
+
+test "an excluded trip is left out of the average, until the allowance covers it" {
+  trips = [carrying(10, 10), carrying(21, 21), carrying(150, 50)]
+  expect tally_of_all(trips, 0, 49) == Tally { trips: 2, people: 31 }
+  expect tally_of_all(trips, 0, 49).load() == 16
+  expect tally_of_all(trips, 0, 50) == Tally { trips: 3, people: 106, shift: 75 }
+}
+
+test "a trip that turns back early doesn't count as an empty bus on the rest of the route" {
+  trips = [carrying(10, 10), trip_at(2, 0, [30, 0, 0], [0, 0, 30])]
+  expect tally_of_all(trips, 0, 10).load() == 20 and tally_of_all(trips, 1, 10).load() == 30
+  expect tally_of_all(trips, 2, 10).trips == 0
+}
+
+test "one trip's correction doesn't hide another's" {
+  both = tally_of_all([carrying(22, 18), carrying(18, 22)], 0, 10)
+  expect both == Tally { trips: 2, people: 40, shift: 4 } and both.percent_corrected() == 10
+}
+
+test "a load that was corrected to nothing rests wholly on corrections" {
+  expect Tally.of(Load { people: 0, raw: -3 }).percent_corrected() == 100
+}
