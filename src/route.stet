@@ -1,5 +1,6 @@
 // One direction of one route, with all of its trips.
-import ./trip { Trip }
+import time
+import ./trip { Seconds, Trip }
 
 // `sequence` is the stop's number in the file. Those rise along the route, but may have gaps.
 pub data Stop { sequence: Int, name: Text }
@@ -16,4 +17,26 @@ pub fn Route.new(take name: Text, take stops: List<Stop>, take trips: List<Trip>
 
   trips.sort_by(each_trip => each_trip.departure)
   Route { name, stops, trips }
+}
+
+// The trip on the nearest date that has any, and on that date, the one nearest to this time.
+pub fn Route.nearest_trip(self, date: time.Date, at: Seconds) -> Size {
+  claim result < @trips.size
+
+  @trips.find_min_by(one => {
+    (time.days_between(date, one.departure.date).abs(), (one.departure.time - at).abs())
+  }) else panic("a route has a trip")
+}
+
+// Skips the days that weren't surveyed. With a `step` of -1 it looks back, and if there's no such
+// day, it stays where it is.
+pub fn Route.same_time_next_day(self, from: Size, step: Int) -> Size {
+  here = @trips[from].departure
+  neighbor = if step > 0 {
+    @trips.first_where(one => one.departure.date > here.date)
+  } else {
+    @trips.last_where(one => one.departure.date < here.date)
+  }
+
+  if neighbor is some(found) { @nearest_trip(found.departure.date, here.time) } else { from }
 }

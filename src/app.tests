@@ -1,0 +1,36 @@
+import ./helpers { small_app }
+
+fn after(actions: [Action]) -> App {
+  var state = small_app()
+  for action in actions { state.act(action) }
+  state
+}
+
+fn cursor_after(actions: [Action]) -> (Size, Size) {
+  state = after(actions)
+  (state.row(), state.stop)
+}
+
+test "the cursor pans, and stops at the edges" {
+  expect cursor_after([:down(2), :across(:forward)]) == (2, 1)
+  expect cursor_after([:down(-1), :across(:back)]) == (0, 0)
+  expect cursor_after([:down(99), :end_of_route(:forward), :across(:forward)]) == (5, 4)
+  expect cursor_after([:end_of_rows(:forward), :down(-1)]) == (4, 0)
+}
+
+test "the next day that was surveyed opens at the nearest time" {
+  expect after([:down(2), :day(:forward)]).row() == 4
+  expect after([:down(3), :day(:back)]).row() == 0
+  expect after([:down(1), :day(:back)]).row() == 1
+}
+
+test "another route opens at the nearest departure, and the routes wrap around" {
+  state = after([:down(4), :end_of_route(:forward), :route(:back)])
+  expect state.route().name == "9" and (state.row(), state.stop) == (1, 1)
+  expect after([:route(:forward), :route(:forward)]).route().name == "7"
+}
+
+test "whatever she does, the cursor stays on the landscape" (actions: List<Action>) {
+  state = after(actions)
+  expect state.row() < state.row_count() and state.stop < state.route().stops.size
+}
