@@ -1,11 +1,29 @@
-// What the screen shows, and what each key does.
+// Lays out the screen, and passes keys to the app.
 import extra/term_ui as ui
-import extra/tui { Run, Style }
+import extra/tui { Run }
 import ./app { App }
+import ./keys
+import ./landscape
+import ./palette
 
 pub fn show(edit app: App) {
   title(app)
+  ui.with_size((_, rows) => {
+    ui.canvas((edit frame) => landscape.draw(edit frame, app))
+    handle_keys(edit app, page: max(rows - landscape.heading_rows, 1))
+  })
+
+  ui.styled_text(landscape.legend(app), wraps: false)
+  ui.label("arrows pan  [ ] day  Tab route  q quit", style: palette.muted)
   if ui.is_pressed(:char('q')) { ui.quit() }
+}
+
+fn handle_keys(edit app: App, page: Size) {
+  ui.intercept_keys(event => {
+    :key(key, mods) = event else return false
+    app.act(keys.action_for(key, mods, i32(page)) else return false)
+    true
+  })
 }
 
 fn title(app: App) {
@@ -13,10 +31,10 @@ fn title(app: App) {
   excluded = trips.count(trip => not trip.is_usable(app.limits.allowance))
   ui.styled_text(
     [
-      Run { text: "Route {app.route().name}", style: Style { bold: true } },
-      Run { text: " ({app.route_index + 1}/{app.route_count()})", style: Style { dim: true } },
+      Run { text: "Route {app.route().name}", style: palette.strong },
+      Run { text: " ({app.route_index + 1}/{app.route_count()})", style: palette.muted },
       Run { text: "  {trips.size.with_noun("trip", "trips")}, {excluded.with_commas()} excluded" },
-      Run { text: " (over {app.limits.allowance}%)", style: Style { dim: true } },
+      Run { text: " (over {app.limits.allowance}%)", style: palette.muted },
     ],
     wraps: false,
   )

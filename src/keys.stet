@@ -1,0 +1,25 @@
+// What each key does.
+import extra/tui { Key }
+import ./app { Action }
+
+// `page` is how many rows are on the screen.
+pub fn action_for(key: Key, mods: tui.Mods, page: i32) -> Action? {
+  if key is :tab and mods is :shift { return :route(:back) }
+  if mods is not :plain { return none }
+  match key {
+    :left | :char('h') => :across(:back)
+    :right | :char('l') => :across(:forward)
+    :up | :char('k') => :down(-1)
+    :down | :char('j') => :down(1)
+    :page_up => :down(-page)
+    :page_down | :char(' ') => :down(page)
+    :home => :end_of_route(:back)
+    :end => :end_of_route(:forward)
+    :char('g') => :end_of_rows(:back)
+    :char('G') => :end_of_rows(:forward)
+    :char('[') => :day(:back)
+    :char(']') => :day(:forward)
+    :tab => :route(:forward)
+    else => none
+  }
+}

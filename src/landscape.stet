@@ -1,0 +1,104 @@
+// Draws the grid of loads, with a column for each leg and a row for each trip.
+import extra/tui { Frame }
+import ./app { App }
+import ./palette { Band }
+import ./words
+
+// Stop names are wider than cells, so they take turns on this many rows.
+pub const heading_rows = 3
+
+const label_width = 23
+const cell_width = 4
+
+pub fn draw(edit frame: Frame, state: App) {
+  stops = window(state.stop, state.route().stops.size, (frame.columns - label_width) / cell_width)
+  rows = window(state.row(), state.row_count(), frame.rows - heading_rows)
+  draw_heading(edit frame, state, stops)
+
+  bands = palette.load_bands(state.limits.crowded)
+  for row in rows.first..rows.end {
+    y = heading_rows + row - rows.first
+    draw_label(edit frame, y, state, row)
+    for stop in stops.first..stops.end {
+      frame.put_row(column_of(stop, stops), y, [cell(state, bands, row, stop)])
+    }
+  }
+}
+
+pub data Window { first: Size, end: Size }
+
+// The items that fit in the room, with the selected one as near the middle as it can be.
+pub fn window(selected: Size, count: Size, room: Int) -> Window {
+  require selected < count
+  claim result.first <= selected < result.end <= count
+  claim result.end - result.first == min(count, max(room, 1))
+
+  size = room.clamp(1, count)
+  first = (selected - size / 2).clamp(0, count - size)
+  Window { first, end: first + size }
+}
+
+fn column_of(stop: Size, stops: Window) -> Int { label_width + cell_width * (stop - stops.first) }
+
+fn draw_heading(edit frame: Frame, state: App, stops: Window) {
+  names = state.route().stops
+  for stop in stops.first..stops.end {
+    style = if stop == state.stop { palette.cursor } else { palette.plain }
+    frame.put(column_of(stop, stops), stop % heading_rows, "┌", palette.muted)
+    frame.append(tui.truncate(names[stop].name, heading_rows * cell_width - 1), style)
+  }
+
+  frame.put(0, 0, "Stops {stops.first + 1}-{stops.end} of {names.size}", palette.muted)
+  frame.put(0, 1, "Trip {state.row() + 1} of {state.row_count()}", palette.muted)
+  frame.put(0, 2, "correction".pad_start(label_width - 1), palette.muted)
+}
+
+fn draw_label(edit frame: Frame, y: Int, state: App, row: Size) {
+  trips = state.route().trips
+  departure = trips[row].departure
+  is_new_day = row == 0 or trips[row - 1].departure.date != departure.date
+  style = if is_new_day { palette.strong } else { palette.plain }
+  frame.put(
+    0,
+    y,
+    words.departure(departure),
+    if row == state.row() { palette.cursor } else { style },
+  )
+
+  percent = "{trips[row].percent_changed()}%".pad_start(4)
+  if state.is_excluded(row) {
+    frame.append(" ✗{percent}", palette.warning)
+  } else if trips[row].people_changed > 0 {
+    frame.append("  {percent}", palette.muted)
+  }
+}
+
+fn cell(state: App, bands: [Band], row: Size, stop: Size) -> tui.Run {
+  is_selected = row == state.row() and stop == state.stop
+  tally = state.cell(row, stop) else return tui.Run {
+    text: "  · ",
+    style: if is_selected { palette.cursor } else { palette.muted },
+  }
+
+  style = if is_selected {
+    palette.cursor
+  } else if state.is_excluded(row) {
+    palette.excluded
+  } else {
+    palette.style_for(bands, tally.load())
+  }
+
+  figure = if tally.load() < 1000 { "{tally.load()}" } else { "1k+" }
+  tui.Run { text: "{figure.pad_start(3)}{palette.gauge(tally.percent_corrected())}", style }
+}
+
+pub fn legend(state: App) -> List<tui.Run> {
+  var runs = List<tui.Run>()
+  for band in palette.load_bands(state.limits.crowded) {
+    runs.push(tui.Run { text: " {band.from}+ ", style: band.style })
+  }
+
+  runs.push(tui.Run { text: " aboard  ▁▄█ share that's corrected  " })
+  runs.push(tui.Run { text: " ✗ excluded ", style: palette.excluded })
+  runs
+}

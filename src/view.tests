@@ -1,0 +1,65 @@
+// A Session runs the view with no terminal.
+import ./helpers { small_app }
+
+fn render(edit session: ui.Session, edit state: App) -> tui.Frame {
+  session.render((edit provider) => with ui.View = edit provider { show(edit state) })
+}
+
+fn frame_after(typed: Str, size: (Int, Int) = (80, 16)) -> tui.Frame {
+  var state = small_app(), session = ui.Session.new(size)
+  _ = render(edit session, edit state)
+  session.send_keys(typed, uses_alt: false)
+  render(edit session, edit state)
+}
+
+fn lines_after(typed: Str, size: (Int, Int) = (80, 16)) -> List<Text> {
+  frame_after(typed, size).text().lines().map(line => Text(line.trim_end()))
+}
+
+fn style_of(frame: tui.Frame, row: Size, text: Str) -> tui.Style? {
+  frame.runs()[row].first_where(run => run.text.contains(text))?.style
+}
+
+test "the landscape has every trip, with its loads and how much of them is corrected" {
+  expect lines_after("")[..10].join("\n") == """
+    Route 7 (1/2)  6 trips, 2 excluded (over 10%)
+    Stops 1-5 of 5         ┌Depot      ┌School
+    Trip 1 of 6                ┌Mill       ┌Quay
+                correction         ┌Market
+    Mon  2 Mar 07:10        10  20  15  10   ·
+    Mon  2 Mar 07:40    6%  57▁ 25▂ 49▂ 53▂  ·
+    Mon  2 Mar 08:10 ✗ 34%  60▄ 80▄ 53█ 27█  ·
+    Wed  4 Mar 07:15        50  70  40  20   ·
+    Wed  4 Mar 08:05         4   2   ·   ·   ·
+    Sat  7 Mar 09:00 ✗100%   0   0█  0   0   ·
+    """
+}
+
+test "a crowded load is red, unless its trip is excluded" {
+  frame = frame_after("")
+  expect style_of(frame, 7, "70")?.background == :numbered(160)
+  expect style_of(frame, 6, "60") == palette.excluded
+}
+
+test "a small screen follows the cursor" {
+  lines = lines_after("Glll", (32, 10))
+  expect lines[1].starts_with("Stops 3-4 of 5") and lines[2].starts_with("Trip 6 of 6")
+  expect lines.any(line => line.starts_with("Sat  7 Mar 09:00"))
+}
+
+test "Page Down moves by the rows on the screen" {
+  expect lines_after("\x1b[6~", (80, 10))[2].starts_with("Trip 5 of 6")
+}
+
+test "Tab and Shift-Tab change the route" {
+  expect lines_after("\t")[0].starts_with("Route 9 (2/2)  2 trips, 0 excluded")
+  expect lines_after("\t\x1b[Z")[0].starts_with("Route 7")
+}
+
+const all_keys = "hjklgG[]\t "
+
+test "any keys can be typed on a screen of any size" (choices: List<u8>, columns: u8, rows: u8) {
+  var typed = Text()
+  for choice in choices { typed.push(all_keys[choice % all_keys.size]) }
+  _ = frame_after(typed, (Int(columns % 100), Int(rows % 30)))
+}

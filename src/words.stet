@@ -1,0 +1,17 @@
+// How dates and times are written on the screen.
+import time
+import ./trip { Departure }
+
+const day_names = ["Mon", "Tue", "Wed", "Thu", "Fri", "Sat", "Sun"]
+
+// Such as "Mon  2 Mar 07:10", which always has the same width.
+pub fn departure(when: Departure) -> Text {
+  date = when.date
+  day = "{date.day}".pad_start(2)
+  month = time.month_names[date.month - 1].first_bytes(3)
+  "{day_names[date.weekday() - 1]} {day} {month} {clock(when.time)}"
+}
+
+pub fn clock(seconds: Int) -> Text {
+  "{(seconds / 3600).zero_pad(2)}:{(seconds / 60 % 60).zero_pad(2)}"
+}
