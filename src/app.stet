@@ -1,7 +1,7 @@
 // What the analyst is looking at, and how she can change that. It knows nothing about the screen.
 import ./route { Route }
 import ./trip { Allowance, Trip }
-import ./typical { Tally }
+import ./typical { Hour, Tally }
 
 pub type CrowdedLoad = Int where it >= 1
 pub data Limits { allowance: Allowance, crowded: CrowdedLoad }
@@ -11,6 +11,8 @@ pub table Direction | step: Int {
   back              | -1
 }
 
+pub type Zoom = hours | trips
+
 pub type Action =
   | across(Direction)
   | down(rows: i32)
@@ -18,6 +20,8 @@ pub type Action =
   | end_of_rows(Direction)
   | day(Direction)
   | route(Direction)
+  | zoom_in
+  | zoom_out
 
 // The cursor is on the leg that leaves `stop`, in one of the rows of the landscape.
 pub type App {
@@ -25,7 +29,10 @@ pub type App {
   routes: List<Frozen<Route>>,
   pub readonly limits: Limits,
   pub readonly route_index: Size = 0,
+  pub readonly zoom: Zoom = :trips,
+  // The trip is remembered while she looks at hours, so that zooming back in can return to it.
   trip_index: Size = 0,
+  hour_index: Size = 0,
   pub readonly stop: Size = 0,
 }
 
@@ -40,17 +47,30 @@ pub fn App.new(take routes: List<Route>, limits: Limits) -> App {
 pub fn App.route(self) -> read Route { @routes[@route_index].value }
 pub fn App.route_count(self) -> Size { @routes.size }
 pub fn App.trip(self) -> read Trip { @route().trips[@trip_index] }
+pub fn App.hour(self) -> read Hour { @route().hours[@hour_index] }
 
-pub fn App.row(self) -> Size { @trip_index }
-pub fn App.row_count(self) -> Size { @route().trips.size }
+pub fn App.row(self) -> Size {
+  if @zoom is :hours { @hour_index } else { @trip_index }
+}
+
+pub fn App.row_count(self) -> Size {
+  if @zoom is :hours { @route().hours.size } else { @route().trips.size }
+}
 
 pub fn App.is_excluded(self, row: Size) -> Bool {
-  not @route().trips[row].is_usable(@limits.allowance)
+  @zoom is not :hours and not @route().trips[row].is_usable(@limits.allowance)
+}
+
+pub fn App.usable_count(self, hour: Hour) -> Size {
+  hour.trips.count(at => @route().trips[at].is_usable(@limits.allowance))
 }
 
 // The load leaving a stop in one row, or none if there's nothing to show there.
 pub fn App.cell(self, row: Size, stop: Size) -> Tally? {
-  Tally.of(try @route().trips[row].load_leaving(stop))
+  trips = @route().trips
+  if @zoom is not :hours { return Tally.of(try trips[row].load_leaving(stop)) }
+  total = typical.tally(trips, @route().hours[row].trips, stop, @limits.allowance)
+  if total.trips > 0 { total } else { none }
 }
 
 pub fn App.act(edit self, action: Action) {
@@ -59,19 +79,55 @@ pub fn App.act(edit self, action: Action) {
     :down(rows) => @select_row(@row() + rows)
     :end_of_route(direction) => @select_stop(direction.step * @route().stops.size)
     :end_of_rows(direction) => @select_row(direction.step * @row_count())
-    :day(direction) => @trip_index = @route().same_time_next_day(@trip_index, direction.step)
+    :day(direction) => @switch_day(direction)
     :route(direction) => @switch_route(direction)
+    :zoom_in => @zoom_in()
+    :zoom_out => @zoom_out()
   }
 }
 
 // The cursor stops at the edges of the landscape.
 fn App.select_stop(edit self, stop: Int) { @stop = stop.clamp(0, @route().stops.size - 1) }
-fn App.select_row(edit self, row: Int) { @trip_index = row.clamp(0, @row_count() - 1) }
+
+fn App.select_row(edit self, row: Int) {
+  nearest = row.clamp(0, @row_count() - 1)
+  if @zoom is :hours { @hour_index = nearest } else { @trip_index = nearest }
+}
+
+fn App.switch_day(edit self, direction: Direction) {
+  if @zoom is :hours {
+    @hour_index = @route().same_hour_next_days(@hour_index, direction.step)
+  } else {
+    @trip_index = @route().same_time_next_day(@trip_index, direction.step)
+  }
+}
 
 // Stays at about the same date and time, so that two routes can be compared.
 fn App.switch_route(edit self, direction: Direction) {
   departure = @trip().departure
+  (days, hour) = (@hour().days, @hour().hour)
   @route_index = (@route_index + direction.step).floor_mod(@routes.size)
   @trip_index = @route().nearest_trip(departure.date, departure.time)
+  @hour_index = @route().nearest_hour(days, hour)
   @select_stop(@stop)
+}
+
+fn App.zoom_out(edit self) {
+  if @zoom is :hours { return }
+  @hour_index = @route().hour_of(@trip_index)
+  @zoom = :hours
+}
+
+fn App.zoom_in(edit self) {
+  if @zoom is not :hours { return }
+  if not @hour().trips.has(@trip_index) { @trip_index = @fullest_trip_in_hour() }
+  @zoom = :trips
+}
+
+// The trip with the most aboard at the cursor. It's a usable one if the hour has any.
+fn App.fullest_trip_in_hour(self) -> Size {
+  trips = @route().trips
+  @hour().trips.max_by(at => {
+    (trips[at].is_usable(@limits.allowance), trips[at].load_leaving(@stop)?.people else -1)
+  }) else panic("an hour has a trip")
 }

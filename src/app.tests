@@ -30,6 +30,24 @@ test "another route opens at the nearest departure, and the routes wrap around" 
   expect after([:route(:forward), :route(:forward)]).route().name == "7"
 }
 
+test "zooming out and back in returns to the same trip" {
+  row = each(0..6)
+  expect after([:down(i32(row)), :zoom_out, :zoom_in]).row() == row
+}
+
+test "another hour opens at its fullest usable trip, or an excluded one if that's all it has" {
+  expect after([:down(5), :zoom_out, :down(-2), :zoom_in]).row() == 1
+  expect after([:down(5), :zoom_out, :down(-2), :across(:forward), :zoom_in]).row() == 3
+  expect after([:zoom_out, :down(1), :zoom_in]).row() == 4
+  expect after([:zoom_out, :down(2), :zoom_in]).row() == 5
+}
+
+test "among hours, the next day is the next kind of day, and another route keeps the hour" {
+  expect after([:zoom_out, :day(:forward)]).hour().days == :saturdays
+  expect after([:zoom_out, :day(:forward), :day(:back)]).hour().hour == 8
+  expect after([:zoom_out, :down(1), :route(:forward)]).hour().hour == 8
+}
+
 test "whatever she does, the cursor stays on the landscape" (actions: List<Action>) {
   state = after(actions)
   expect state.row() < state.row_count() and state.stop < state.route().stops.size

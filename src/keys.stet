@@ -20,6 +20,8 @@ pub fn action_for(key: Key, mods: tui.Mods, page: i32) -> Action? {
     :char('[') => :day(:back)
     :char(']') => :day(:forward)
     :tab => :route(:forward)
+    :enter | :char('+') | :char('=') => :zoom_in
+    :escape | :char('-') => :zoom_out
     else => none
   }
 }

@@ -1,4 +1,4 @@
-// Draws the grid of loads, with a column for each leg and a row for each trip.
+// Draws the grid of loads, with a column for each leg and a row for each trip or hour.
 import extra/tui { Frame }
 import ./app { App }
 import ./palette { Band }
@@ -18,7 +18,12 @@ pub fn draw(edit frame: Frame, state: App) {
   bands = palette.load_bands(state.limits.crowded)
   for row in rows.first..rows.end {
     y = heading_rows + row - rows.first
-    draw_label(edit frame, y, state, row)
+    if state.zoom is :hours {
+      draw_hour_label(edit frame, y, state, row)
+    } else {
+      draw_trip_label(edit frame, y, state, row)
+    }
+
     for stop in stops.first..stops.end {
       frame.put_row(column_of(stop, stops), y, [cell(state, bands, row, stop)])
     }
@@ -49,27 +54,52 @@ fn draw_heading(edit frame: Frame, state: App, stops: Window) {
   }
 
   frame.put(0, 0, "Stops {stops.first + 1}-{stops.end} of {names.size}", palette.muted)
-  frame.put(0, 1, "Trip {state.row() + 1} of {state.row_count()}", palette.muted)
-  frame.put(0, 2, "correction".pad_start(label_width - 1), palette.muted)
+  (noun, figure) = if state.zoom is :hours {
+    ("Hour", "trips used")
+  } else {
+    ("Trip", "correction")
+  }
+
+  frame.put(0, 1, "{noun} {state.row() + 1} of {state.row_count()}", palette.muted)
+  frame.put(0, 2, figure.pad_start(label_width - 1), palette.muted)
 }
 
-fn draw_label(edit frame: Frame, y: Int, state: App, row: Size) {
+fn draw_trip_label(edit frame: Frame, y: Int, state: App, row: Size) {
   trips = state.route().trips
   departure = trips[row].departure
   is_new_day = row == 0 or trips[row - 1].departure.date != departure.date
-  style = if is_new_day { palette.strong } else { palette.plain }
-  frame.put(
-    0,
-    y,
-    words.departure(departure),
-    if row == state.row() { palette.cursor } else { style },
-  )
+  frame.put(0, y, words.departure(departure), label_style(state, row, is_new_day))
 
   percent = "{trips[row].percent_changed()}%".pad_start(4)
   if state.is_excluded(row) {
     frame.append(" ✗{percent}", palette.warning)
   } else if trips[row].people_changed > 0 {
     frame.append("  {percent}", palette.muted)
+  }
+}
+
+fn draw_hour_label(edit frame: Frame, y: Int, state: App, row: Size) {
+  hours = state.route().hours
+  is_new_day = row == 0 or hours[row - 1].days != hours[row].days
+  frame.put(0, y, words.hour(hours[row]), label_style(state, row, is_new_day))
+
+  used = state.usable_count(hours[row])
+  share = "{used}/{hours[row].trips.size}"
+  frame.put(
+    label_width - 1 - share.size,
+    y,
+    share,
+    if used == 0 { palette.warning } else { palette.muted },
+  )
+}
+
+fn label_style(state: App, row: Size, is_new_day: Bool) -> tui.Style {
+  if row == state.row() {
+    palette.cursor
+  } else if is_new_day {
+    palette.strong
+  } else {
+    palette.plain
   }
 }
 

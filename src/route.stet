@@ -1,6 +1,7 @@
 // One direction of one route, with all of its trips.
 import time
 import ./trip { Seconds, Trip }
+import ./typical { Days, Hour }
 
 // `sequence` is the stop's number in the file. Those rise along the route, but may have gaps.
 pub data Stop { sequence: Int, name: Text }
@@ -10,13 +11,18 @@ pub type Route {
   pub readonly name: Text,
   pub readonly stops: List<Stop>,
   pub readonly trips: List<Trip>,
+  pub readonly hours: List<Hour>,
 } where stops.size > 0 and trips.size > 0
 
 pub fn Route.new(take name: Text, take stops: List<Stop>, take trips: List<Trip>) -> Route {
   require stops.size > 0 and trips.size > 0
 
   trips.sort_by(each_trip => each_trip.departure)
-  Route { name, stops, trips }
+  Route { hours: typical.hours_of(trips), name, stops, trips }
+}
+
+pub fn Route.hour_of(self, position: Size) -> Size {
+  @hours.find_where(hour => hour.trips.has(position)) else panic("every trip is in an hour")
 }
 
 // The trip on the nearest date that has any, and on that date, the one nearest to this time.
@@ -39,4 +45,21 @@ pub fn Route.same_time_next_day(self, from: Size, step: Int) -> Size {
   }
 
   if neighbor is some(found) { @nearest_trip(found.departure.date, here.time) } else { from }
+}
+
+pub fn Route.nearest_hour(self, days: Days, at: Int) -> Size {
+  @hours.find_min_by(hour => ((Int(hour.days) - Int(days)).abs(), (hour.hour - at).abs()))
+    else panic("a route has an hour")
+}
+
+// Like `same_time_next_day`, but it moves among weekdays, Saturdays and Sundays.
+pub fn Route.same_hour_next_days(self, from: Size, step: Int) -> Size {
+  here = @hours[from]
+  neighbor = if step > 0 {
+    @hours.first_where(hour => Int(hour.days) > Int(here.days))
+  } else {
+    @hours.last_where(hour => Int(hour.days) < Int(here.days))
+  }
+
+  if neighbor is some(found) { @nearest_hour(found.days, here.hour) } else { from }
 }

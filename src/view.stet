@@ -14,7 +14,7 @@ pub fn show(edit app: App) {
   })
 
   ui.styled_text(landscape.legend(app), wraps: false)
-  ui.label("arrows pan  [ ] day  Tab route  q quit", style: palette.muted)
+  ui.label("arrows pan  + - zoom  [ ] day  Tab route  q quit", style: palette.muted)
   if ui.is_pressed(:char('q')) { ui.quit() }
 }
 

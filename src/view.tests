@@ -35,6 +35,16 @@ test "the landscape has every trip, with its loads and how much of them is corre
     """
 }
 
+test "zooming out shows typical hours, without the excluded trips" {
+  expect lines_after("-")[2..7].join("\n") == """
+    Hour 1 of 3                ┌Mill       ┌Quay
+                trips used         ┌Market
+    Mon-Fri 07:00      3/3  39▁ 38▁ 35▁ 28▁  ·
+    Mon-Fri 08:00      1/2   4   2   ·   ·   ·
+    Sat     09:00      0/1   ·   ·   ·   ·   ·
+    """
+}
+
 test "a crowded load is red, unless its trip is excluded" {
   frame = frame_after("")
   expect style_of(frame, 7, "70")?.background == :numbered(160)
@@ -56,7 +66,7 @@ test "Tab and Shift-Tab change the route" {
   expect lines_after("\t\x1b[Z")[0].starts_with("Route 7")
 }
 
-const all_keys = "hjklgG[]\t "
+const all_keys = "hjklgG[]\t +-"
 
 test "any keys can be typed on a screen of any size" (choices: List<u8>, columns: u8, rows: u8) {
   var typed = Text()
