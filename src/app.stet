@@ -11,7 +11,7 @@ pub table Direction | step: Int {
   back              | -1
 }
 
-pub type Zoom = hours | trips
+pub type Zoom = hours | trips | one_trip
 
 pub type Action =
   | across(Direction)
@@ -75,6 +75,10 @@ pub fn App.cell(self, row: Size, stop: Size) -> Tally? {
 
 pub fn App.act(edit self, action: Action) {
   match action {
+    // One trip's stops run down the screen, so the trips are to the left and right.
+    :across(direction) if @zoom is :one_trip => @select_row(@row() + direction.step)
+    :down(rows) if @zoom is :one_trip => @select_stop(@stop + rows)
+    :end_of_rows(direction) if @zoom is :one_trip => @act(:end_of_route(direction))
     :across(direction) => @select_stop(@stop + direction.step)
     :down(rows) => @select_row(@row() + rows)
     :end_of_route(direction) => @select_stop(direction.step * @route().stops.size)
@@ -113,15 +117,19 @@ fn App.switch_route(edit self, direction: Direction) {
 }
 
 fn App.zoom_out(edit self) {
-  if @zoom is :hours { return }
-  @hour_index = @route().hour_of(@trip_index)
-  @zoom = :hours
+  match @zoom {
+    :one_trip => @zoom = :trips
+    :trips => (@zoom, @hour_index) = (:hours, @route().hour_of(@trip_index))
+    :hours => {}
+  }
 }
 
 fn App.zoom_in(edit self) {
-  if @zoom is not :hours { return }
-  if not @hour().trips.has(@trip_index) { @trip_index = @fullest_trip_in_hour() }
-  @zoom = :trips
+  if @zoom is :hours and not @hour().trips.has(@trip_index) {
+    @trip_index = @fullest_trip_in_hour()
+  }
+
+  @zoom = if @zoom is :hours { :trips } else { :one_trip }
 }
 
 // The trip with the most aboard at the cursor. It's a usable one if the hour has any.

@@ -48,6 +48,12 @@ test "among hours, the next day is the next kind of day, and another route keeps
   expect after([:zoom_out, :down(1), :route(:forward)]).hour().hour == 8
 }
 
+test "within one trip, down moves along its stops and across moves to other trips" {
+  expect cursor_after([:zoom_in, :down(2), :across(:forward)]) == (1, 2)
+  expect cursor_after([:zoom_in, :end_of_rows(:forward)]) == (0, 4)
+  expect after([:zoom_in, :zoom_in, :zoom_out]).zoom == :trips
+}
+
 test "whatever she does, the cursor stays on the landscape" (actions: List<Action>) {
   state = after(actions)
   expect state.row() < state.row_count() and state.stop < state.route().stops.size

@@ -6,6 +6,7 @@ pub const plain = Style {}
 pub const muted = Style { dim: true }
 pub const strong = Style { bold: true }
 pub const warning = Style { color: :yellow, bold: true }
+pub const changed = Style { color: :cyan, bold: true }
 pub const cursor = Style { reverse: true, bold: true }
 pub const excluded = Style { color: :numbered(245), background: :numbered(236), italic: true }
 

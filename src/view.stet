@@ -5,15 +5,24 @@ import ./app { App }
 import ./keys
 import ./landscape
 import ./palette
+import ./trip_sheet
 
 pub fn show(edit app: App) {
   title(app)
   ui.with_size((_, rows) => {
-    ui.canvas((edit frame) => landscape.draw(edit frame, app))
+    ui.canvas((edit frame) => {
+      if app.zoom is :one_trip {
+        trip_sheet.draw(edit frame, app)
+      } else {
+        landscape.draw(edit frame, app)
+      }
+    })
+
     handle_keys(edit app, page: max(rows - landscape.heading_rows, 1))
   })
 
-  ui.styled_text(landscape.legend(app), wraps: false)
+  legend = if app.zoom is :one_trip { trip_sheet.legend() } else { landscape.legend(app) }
+  ui.styled_text(legend, wraps: false)
   ui.label("arrows pan  + - zoom  [ ] day  Tab route  q quit", style: palette.muted)
   if ui.is_pressed(:char('q')) { ui.quit() }
 }

@@ -45,6 +45,25 @@ test "zooming out shows typical hours, without the excluded trips" {
     """
 }
 
+test "zooming in shows one trip's raw and corrected figures" {
+  expect lines_after("j+", (66, 16))[1..9].join("\n") == """
+    Mon  2 Mar 07:40                raw        corrected
+    Stop                   on  off load     on  off load
+    Whole trip            100   90          95   95
+     1 Depot               60    0   60     57    0   57  ███████████·
+     2 Mill                 5   35   30      5   37   25  █████·
+     3 Market              25    0   55     24    0   49  █████████··
+     4 School              10    5   60      9    5   53  ██████████··
+     5 Quay                 0   50   10      0   53    0  ··
+    """
+}
+
+test "a trip's sheet marks a negative raw load, a changed figure and a stop that wasn't served" {
+  expect style_of(frame_after("G+"), 5, "-6") == palette.warning
+  expect style_of(frame_after("j+"), 4, "57") == palette.changed
+  expect lines_after("Gk+")[7] == " 4 School              not served"
+}
+
 test "a crowded load is red, unless its trip is excluded" {
   frame = frame_after("")
   expect style_of(frame, 7, "70")?.background == :numbered(160)
