@@ -2,6 +2,7 @@
 import extra/term_ui as ui
 import extra/tui { Run }
 import ./app { App }
+import ./caption
 import ./keys
 import ./landscape
 import ./palette
@@ -21,6 +22,8 @@ pub fn show(edit app: App) {
     handle_keys(edit app, page: max(rows - landscape.heading_rows, 1))
   })
 
+  ui.styled_text(caption.leg(app), wraps: false)
+  ui.styled_text(caption.row(app), wraps: false)
   legend = if app.zoom is :one_trip { trip_sheet.legend() } else { landscape.legend(app) }
   ui.styled_text(legend, wraps: false)
   ui.label("arrows pan  + - zoom  [ ] day  Tab route  q quit", style: palette.muted)

@@ -64,6 +64,31 @@ test "a trip's sheet marks a negative raw load, a changed figure and a stop that
   expect lines_after("Gk+")[7] == " 4 School              not served"
 }
 
+fn caption_after(typed: Str) -> List<Text> { lines_after(typed)[12..14] }
+
+test "the caption says what the selected load rests on" {
+  expect caption_after("") == [
+    "Depot → Mill: 10 aboard, raw 10, as counted",
+    "2026-03-02 07:10: consistent, and left alone",
+  ]
+  expect caption_after("jl") == [
+    "Mill → Market: 25 aboard, raw 30, 20% rests on corrections",
+    "2026-03-02 07:40: balanced by changing 10 of 190 ons and offs (6%)",
+  ]
+  expect caption_after("jj")[1]
+    == "2026-03-02 08:10: excluded, as it needs 60 of 180 ons and offs (34%) changed"
+  expect caption_after("-") == [
+    "Depot → Mill: 39 aboard over 3 trips, 3% rests on corrections",
+    "Mon-Fri 07:00: averages 3 trips, and leaves out 0",
+  ]
+}
+
+test "the caption says why a cell is empty" {
+  expect caption_after("llll")[0] == "Quay: the end of the route"
+  expect caption_after("Gkll")[0] == "Market → School: this trip doesn't run here"
+  expect caption_after("G-")[0] == "Depot → Mill: no usable trip runs here"
+}
+
 test "a crowded load is red, unless its trip is excluded" {
   frame = frame_after("")
   expect style_of(frame, 7, "70")?.background == :numbered(160)
@@ -77,7 +102,7 @@ test "a small screen follows the cursor" {
 }
 
 test "Page Down moves by the rows on the screen" {
-  expect lines_after("\x1b[6~", (80, 10))[2].starts_with("Trip 5 of 6")
+  expect lines_after("\x1b[6~", (80, 12))[2].starts_with("Trip 5 of 6")
 }
 
 test "Tab and Shift-Tab change the route" {

@@ -18,6 +18,6 @@ pub fn hour(typical_hour: Hour) -> Text {
   "{typical_hour.days.title.pad_end(7)} {clock(3600 * typical_hour.hour)}"
 }
 
-fn clock(seconds: Int) -> Text {
+pub fn clock(seconds: Int) -> Text {
   "{(seconds / 3600).zero_pad(2)}:{(seconds / 60 % 60).zero_pad(2)}"
 }

@@ -1,0 +1,62 @@
+// The two lines that put the selected leg and row into words.
+import extra/tui { Run }
+import ./app { App }
+import ./palette
+import ./typical { Tally }
+import ./words
+
+pub fn leg(state: App) -> List<Run> {
+  stops = state.route().stops
+  here = stops[state.stop].name
+  next = stops.get(state.stop + 1)
+    else return [Run { text: here, style: palette.strong }, Run { text: ": the end of the route" }]
+
+  [
+    Run { text: "{here} → {next.name}", style: palette.strong },
+    Run { text: ": {load_in_words(state)}" },
+  ]
+}
+
+fn load_in_words(state: App) -> Text {
+  if state.zoom is :hours {
+    total = state.cell(state.row(), state.stop) else return "no usable trip runs here"
+    over = total.trips.with_noun("trip", "trips")
+    return "{total.load()} aboard over {over}, {share_in_words(total)}"
+  }
+
+  load = state.trip().load_leaving(state.stop) else return "this trip doesn't run here"
+  "{load.people} aboard, raw {load.raw}, {share_in_words(Tally.of(load))}"
+}
+
+fn share_in_words(total: Tally) -> Text {
+  if total.shift == 0 { "as counted" } else { "{total.percent_corrected()}% rests on corrections" }
+}
+
+pub fn row(state: App) -> List<Run> {
+  if state.zoom is :hours { hour_in_words(state) } else { trip_in_words(state) }
+}
+
+fn hour_in_words(state: App) -> List<Run> {
+  used = state.usable_count(state.hour())
+  excluded = state.hour().trips.size - used
+  [
+    Run { text: words.hour(state.hour()).words().list().join(" "), style: palette.strong },
+    Run { text: ": averages {used.with_noun("trip", "trips")}, and leaves out {excluded}" },
+  ]
+}
+
+fn trip_in_words(state: App) -> List<Run> {
+  shown = state.trip()
+  name = "{shown.departure.date} {words.clock(shown.departure.time)} {shown.departure.label}"
+  size =
+    "{shown.people_changed} of {shown.people_counted} ons and offs ({shown.percent_changed()}%)"
+  verdict = if state.is_excluded(state.row()) {
+    Run { text: "excluded, as it needs {size} changed", style: palette.warning }
+  } else if shown.people_changed > 0 {
+    Run { text: "balanced by changing {size}" }
+  } else {
+    Run { text: "consistent, and left alone" }
+  }
+
+  [Run { text: "{name.trim()}: ", style: palette.strong }, verdict]
+}
