@@ -1,4 +1,5 @@
 // What the analyst is looking at, and how she can change that. It knows nothing about the screen.
+import ./jumps { Place }
 import ./route { Route }
 import ./trip { Allowance, Trip }
 import ./typical { Hour, Tally }
@@ -13,6 +14,11 @@ pub table Direction | step: Int {
 
 pub type Zoom = hours | trips | one_trip
 
+pub table Target | title: Str        | absence: Str {
+  crowded        | "Crowded stretch" | "Nothing here is crowded"
+  excluded       | "Excluded trip"   | "No trip on this route is excluded"
+}
+
 pub type Action =
   | across(Direction)
   | down(rows: i32)
@@ -22,6 +28,7 @@ pub type Action =
   | route(Direction)
   | zoom_in
   | zoom_out
+  | jump(Target, Direction)
 
 // The cursor is on the leg that leaves `stop`, in one of the rows of the landscape.
 pub type App {
@@ -34,6 +41,8 @@ pub type App {
   trip_index: Size = 0,
   hour_index: Size = 0,
   pub readonly stop: Size = 0,
+  // What the last action found. The next one clears it.
+  pub readonly notice: Text = "",
 }
 
 pub fn App.new(take routes: List<Route>, limits: Limits) -> App {
@@ -74,6 +83,7 @@ pub fn App.cell(self, row: Size, stop: Size) -> Tally? {
 }
 
 pub fn App.act(edit self, action: Action) {
+  @notice.clear()
   match action {
     // One trip's stops run down the screen, so the trips are to the left and right.
     :across(direction) if @zoom is :one_trip => @select_row(@row() + direction.step)
@@ -87,6 +97,8 @@ pub fn App.act(edit self, action: Action) {
     :route(direction) => @switch_route(direction)
     :zoom_in => @zoom_in()
     :zoom_out => @zoom_out()
+    :jump(:crowded, direction) => @jump_to_crowded(direction)
+    :jump(:excluded, direction) => @jump_to_excluded(direction)
   }
 }
 
@@ -138,4 +150,65 @@ fn App.fullest_trip_in_hour(self) -> Size {
   @hour().trips.max_by(at => {
     (trips[at].is_usable(@limits.allowance), trips[at].load_leaving(@stop)?.people else -1)
   }) else panic("an hour has a trip")
+}
+
+// Among hours this finds crowded averages. An excluded trip's loads can't be trusted, so it's never
+// called crowded.
+fn App.jump_to_crowded(edit self, direction: Direction) {
+  var targets = List<Place>()
+  for row in 0..@row_count() {
+    if @is_excluded(row) { continue }
+    loads: List<Size> = List.filled_by(@route().stops.size, stop => @cell(row, stop)?.load() else 0)
+    for stop in jumps.crowded_peaks(loads, @limits.crowded) { targets.push(Place { row, stop }) }
+  }
+
+  place = @choose(:crowded, targets, Place { row: @row(), stop: @stop }, direction) else return
+  @select_row(place.row)
+  @select_stop(place.stop)
+}
+
+// Hours don't show single trips, so from there this zooms in, on a trip that the selected hour left
+// out if there is one.
+fn App.jump_to_excluded(edit self, direction: Direction) {
+  var targets = List<Place>()
+  for row, one in @route().trips {
+    if not one.is_usable(@limits.allowance) { targets.push(Place { row, stop: @stop }) }
+  }
+
+  if @zoom is :hours and targets.find_where(place => @hour().trips.has(place.row)) is some(found) {
+    @announce(:excluded, found, targets.size)
+    (@zoom, @trip_index) = (:trips, targets[found].row)
+    return
+  }
+
+  place =
+    @choose(:excluded, targets, Place { row: @trip_index, stop: @stop }, direction) else return
+  if @zoom is :hours { @zoom = :trips }
+  @trip_index = place.row
+}
+
+fn App.choose(
+  edit self,
+  target: Target,
+  places: [Place],
+  here: Place,
+  direction: Direction,
+) -> Place? {
+  chosen = if direction is :forward {
+    jumps.next(places, here)
+  } else {
+    jumps.previous(places, here)
+  }
+
+  found = chosen else {
+    @notice = target.absence
+    return none
+  }
+
+  @announce(target, found, places.size)
+  places[found]
+}
+
+fn App.announce(edit self, target: Target, position: Size, count: Size) {
+  @notice = "{target.title} {position + 1} of {count}"
 }

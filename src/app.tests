@@ -1,4 +1,5 @@
-import ./helpers { small_app }
+import ./helpers { app_of, small_app }
+import ./sample
 
 fn after(actions: [Action]) -> App {
   var state = small_app()
@@ -52,6 +53,66 @@ test "within one trip, down moves along its stops and across moves to other trip
   expect cursor_after([:zoom_in, :down(2), :across(:forward)]) == (1, 2)
   expect cursor_after([:zoom_in, :end_of_rows(:forward)]) == (0, 4)
   expect after([:zoom_in, :zoom_in, :zoom_out]).zoom == :trips
+}
+
+const next_crowded = Action.jump(:crowded, :forward)
+const next_excluded = Action.jump(:excluded, :forward)
+
+fn tour(take state: App, action: Action, steps: Size) -> List<(Size, Size)> {
+  var visited = List<(Size, Size)>()
+  for _ in 0..steps {
+    state.act(action)
+    visited.push((state.row(), state.stop))
+  }
+
+  visited
+}
+
+test "crowded stretches are visited in a ring, skipping the excluded trip" {
+  expect tour(small_app(), next_crowded, 4) == [(1, 0), (1, 3), (3, 1), (1, 0)]
+  expect tour(small_app(), :jump(:crowded, :back), 4) == [(3, 1), (1, 3), (1, 0), (3, 1)]
+}
+
+test "excluded trips are visited in a ring, also from one trip's sheet" {
+  start = after(if each(true, false) { [:zoom_in] } else { [:across(:back)] })
+  expect tour(start, next_excluded, 3) == [(2, 0), (5, 0), (2, 0)]
+  expect tour(start, :jump(:excluded, :back), 3) == [(5, 0), (2, 0), (5, 0)]
+}
+
+test "among hours, it's the average that has to be crowded" {
+  var state = after([:zoom_out, next_crowded])
+  expect state.notice == "Nothing here is crowded"
+  state.limits.crowded = 39
+  state.act(:down(2))
+  expect tour(state, next_crowded, 1) == [(0, 0)]
+}
+
+test "from an hour, the jump zooms in on a trip that it left out, or else the next" {
+  in_hour = after([:zoom_out, :down(2), next_excluded])
+  expect in_hour.zoom == :trips and in_hour.row() == 5
+  elsewhere = after([:zoom_out, next_excluded])
+  expect elsewhere.zoom == :trips and elsewhere.row() == 2
+}
+
+test "with nothing to jump to, the cursor stays" {
+  state = after([:route(:forward), :down(1), :zoom_out, next_excluded])
+  expect state.zoom == :hours and state.row() == 1
+  expect state.notice == "No trip on this route is excluded"
+}
+
+test "in a whole month, the jumps reach every excluded and every crowded trip, and no other" {
+  state = app_of(sample.month())
+  var excluded = Set<Size>(), crowded = Set<Size>()
+  for row, one in state.route().trips {
+    if 10 * one.people_changed > one.people_counted {
+      excluded.add(row)
+    } else if one.loads.any(load => load.people >= 50) {
+      crowded.add(row)
+    }
+  }
+
+  expect Set.of(tour(state, next_excluded, excluded.size).map(place => place.0)) == excluded
+  expect Set.of(tour(state, next_crowded, 2 * crowded.size).map(place => place.0)) == crowded
 }
 
 test "whatever she does, the cursor stays on the landscape" (actions: List<Action>) {

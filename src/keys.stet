@@ -22,6 +22,10 @@ pub fn action_for(key: Key, mods: tui.Mods, page: i32) -> Action? {
     :tab => :route(:forward)
     :enter | :char('+') | :char('=') => :zoom_in
     :escape | :char('-') => :zoom_out
+    :char('c') => :jump(:crowded, :forward)
+    :char('C') => :jump(:crowded, :back)
+    :char('x') => :jump(:excluded, :forward)
+    :char('X') => :jump(:excluded, :back)
     else => none
   }
 }

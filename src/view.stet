@@ -26,7 +26,12 @@ pub fn show(edit app: App) {
   ui.styled_text(caption.row(app), wraps: false)
   legend = if app.zoom is :one_trip { trip_sheet.legend() } else { landscape.legend(app) }
   ui.styled_text(legend, wraps: false)
-  ui.label("arrows pan  + - zoom  [ ] day  Tab route  q quit", style: palette.muted)
+  if app.notice.is_empty() {
+    ui.label("arrows pan  + - zoom  c crowded  x excluded  Tab route  q quit", style: palette.muted)
+  } else {
+    ui.label(app.notice, style: palette.strong)
+  }
+
   if ui.is_pressed(:char('q')) { ui.quit() }
 }
 

@@ -95,6 +95,12 @@ test "a crowded load is red, unless its trip is excluded" {
   expect style_of(frame, 6, "60") == palette.excluded
 }
 
+test "a jump says what it found, until the next key" {
+  expect lines_after("cc")[15] == "Crowded stretch 2 of 3"
+  expect lines_after("X")[15] == "Excluded trip 2 of 2"
+  expect lines_after("cj")[15].starts_with("arrows pan")
+}
+
 test "a small screen follows the cursor" {
   lines = lines_after("Glll", (32, 10))
   expect lines[1].starts_with("Stops 3-4 of 5") and lines[2].starts_with("Trip 6 of 6")
@@ -110,7 +116,7 @@ test "Tab and Shift-Tab change the route" {
   expect lines_after("\t\x1b[Z")[0].starts_with("Route 7")
 }
 
-const all_keys = "hjklgG[]\t +-"
+const all_keys = "hjklgG[]\t +-cCxX"
 
 test "any keys can be typed on a screen of any size" (choices: List<u8>, columns: u8, rows: u8) {
   var typed = Text()
