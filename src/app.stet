@@ -14,6 +14,9 @@ pub table Direction | step: Int {
 
 pub type Zoom = hours | trips | one_trip
 
+// What the landscape's figures and colors stand for.
+pub type Measure = loads | corrections
+
 pub table Target | title: Str        | absence: Str {
   crowded        | "Crowded stretch" | "Nothing here is crowded"
   excluded       | "Excluded trip"   | "No trip on this route is excluded"
@@ -29,6 +32,8 @@ pub type Action =
   | zoom_in
   | zoom_out
   | jump(Target, Direction)
+  | switch_measure
+  | allow(Direction)
 
 // The cursor is on the leg that leaves `stop`, in one of the rows of the landscape.
 pub type App {
@@ -37,6 +42,7 @@ pub type App {
   pub readonly limits: Limits,
   pub readonly route_index: Size = 0,
   pub readonly zoom: Zoom = :trips,
+  pub readonly measure: Measure = :loads,
   // The trip is remembered while she looks at hours, so that zooming back in can return to it.
   trip_index: Size = 0,
   hour_index: Size = 0,
@@ -99,6 +105,8 @@ pub fn App.act(edit self, action: Action) {
     :zoom_out => @zoom_out()
     :jump(:crowded, direction) => @jump_to_crowded(direction)
     :jump(:excluded, direction) => @jump_to_excluded(direction)
+    :switch_measure => @measure = if @measure is :loads { :corrections } else { :loads }
+    :allow(direction) => @limits.allowance = (@limits.allowance + direction.step).clamp(0, 100)
   }
 }
 

@@ -26,6 +26,9 @@ pub fn action_for(key: Key, mods: tui.Mods, page: i32) -> Action? {
     :char('C') => :jump(:crowded, :back)
     :char('x') => :jump(:excluded, :forward)
     :char('X') => :jump(:excluded, :back)
+    :char('v') => :switch_measure
+    :char('<') => :allow(:back)
+    :char('>') => :allow(:forward)
     else => none
   }
 }

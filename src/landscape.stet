@@ -15,7 +15,7 @@ pub fn draw(edit frame: Frame, state: App) {
   rows = window(state.row(), state.row_count(), frame.rows - heading_rows)
   draw_heading(edit frame, state, stops)
 
-  bands = palette.load_bands(state.limits.crowded)
+  bands = bands_for(state)
   for row in rows.first..rows.end {
     y = heading_rows + row - rows.first
     if state.zoom is :hours {
@@ -41,6 +41,13 @@ pub fn window(selected: Size, count: Size, room: Int) -> Window {
   size = room.clamp(1, count)
   first = (selected - size / 2).clamp(0, count - size)
   Window { first, end: first + size }
+}
+
+fn bands_for(state: App) -> List<Band> {
+  match state.measure {
+    :loads => palette.load_bands(state.limits.crowded)
+    :corrections => palette.correction_bands()
+  }
 }
 
 fn column_of(stop: Size, stops: Window) -> Int { label_width + cell_width * (stop - stops.first) }
@@ -110,25 +117,31 @@ fn cell(state: App, bands: [Band], row: Size, stop: Size) -> tui.Run {
     style: if is_selected { palette.cursor } else { palette.muted },
   }
 
+  value = if state.measure is :loads { tally.load() } else { tally.percent_corrected() }
   style = if is_selected {
     palette.cursor
   } else if state.is_excluded(row) {
     palette.excluded
   } else {
-    palette.style_for(bands, tally.load())
+    palette.style_for(bands, value)
   }
 
-  figure = if tally.load() < 1000 { "{tally.load()}" } else { "1k+" }
+  figure = if value < 1000 { "{value}" } else { "1k+" }
   tui.Run { text: "{figure.pad_start(3)}{palette.gauge(tally.percent_corrected())}", style }
 }
 
 pub fn legend(state: App) -> List<tui.Run> {
   var runs = List<tui.Run>()
-  for band in palette.load_bands(state.limits.crowded) {
+  for band in bands_for(state) {
     runs.push(tui.Run { text: " {band.from}+ ", style: band.style })
   }
 
-  runs.push(tui.Run { text: " aboard  ▁▄█ share that's corrected  " })
+  meaning = match state.measure {
+    :loads => "aboard  ▁▄█ share that's corrected"
+    :corrections => "% of the load rests on corrections"
+  }
+
+  runs.push(tui.Run { text: " {meaning} " })
   runs.push(tui.Run { text: " ✗ excluded ", style: palette.excluded })
   runs
 }

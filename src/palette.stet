@@ -32,6 +32,18 @@ pub fn load_bands(crowded: CrowdedLoad) -> List<Band> {
   bands
 }
 
+// Percentages, in purples so that they can't be taken for loads.
+pub fn correction_bands() -> List<Band> {
+  [
+    Band { from: 0, style: fill(234, 244) },
+    Band { from: 1, style: fill(53, 252) },
+    Band { from: 5, style: fill(90, 231) },
+    Band { from: 10, style: fill(127, 231) },
+    Band { from: 25, style: fill(170, 16) },
+    Band { from: 50, style: fill(219, 16) },
+  ]
+}
+
 pub fn style_for(bands: [Band], value: Size) -> Style {
   (bands.last_where(band => band.from <= value) else panic("the first band is from 0")).style
 }

@@ -101,6 +101,20 @@ test "a jump says what it found, until the next key" {
   expect lines_after("cj")[15].starts_with("arrows pan")
 }
 
+test "v shows the percentage of each load that rests on corrections" {
+  expect lines_after("v")[5] == "Mon  2 Mar 07:40    6%   6▁ 20▂ 13▂ 14▂  ·"
+  expect style_of(frame_after("v"), 5, "20")?.background == :numbered(127)
+  expect lines_after("vv") == lines_after("")
+}
+
+test "lowering the allowance takes a trip out of the averages, and raising it puts it back" {
+  expect lines_after("-<<<<")[4].starts_with("Mon-Fri 07:00      3/3  39")
+  expect lines_after("-<<<<<")[4].starts_with("Mon-Fri 07:00      2/3  30")
+  expect lines_after("-<<<<<>") == lines_after("-<<<<")
+  expect lines_after("<".repeat(12))[0].ends_with("3 excluded (over 0%)")
+  expect lines_after(">".repeat(95))[0].ends_with("0 excluded (over 100%)")
+}
+
 test "a small screen follows the cursor" {
   lines = lines_after("Glll", (32, 10))
   expect lines[1].starts_with("Stops 3-4 of 5") and lines[2].starts_with("Trip 6 of 6")
@@ -116,7 +130,7 @@ test "Tab and Shift-Tab change the route" {
   expect lines_after("\t\x1b[Z")[0].starts_with("Route 7")
 }
 
-const all_keys = "hjklgG[]\t +-cCxX"
+const all_keys = "hjklgG[]\t +-cCxXv<>"
 
 test "any keys can be typed on a screen of any size" (choices: List<u8>, columns: u8, rows: u8) {
   var typed = Text()
