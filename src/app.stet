@@ -49,6 +49,7 @@ pub type App {
   pub readonly stop: Size = 0,
   // What the last action found. The next one clears it.
   pub readonly notice: Text = "",
+  pub is_showing_help: Bool = false,
 }
 
 pub fn App.new(take routes: List<Route>, limits: Limits) -> App {

@@ -2,6 +2,23 @@
 import extra/tui { Key }
 import ./app { Action }
 
+pub const reminder = "arrows pan  + - zoom  c crowded  x excluded  Tab route  ? help  q quit"
+
+pub const help: List<(Text, Text)> = [
+  ("arrows, h j k l", "pan across stops and departures"),
+  ("PgUp PgDn", "up or down a screen"),
+  ("Home End, g G", "the first or last stop, or row"),
+  ("[ ]", "the same time on the day before or after"),
+  ("Tab, Shift-Tab", "the next or previous route"),
+  ("- or Esc", "zoom out, to typical hours"),
+  ("+ or Enter", "zoom in, to one trip's figures"),
+  ("c C", "the next or previous crowded stretch"),
+  ("x X", "the next or previous excluded trip"),
+  ("v", "color by load, or by what rests on corrections"),
+  ("< >", "allow less or more correction"),
+  ("q", "quit"),
+]
+
 // `page` is how many rows are on the screen.
 pub fn action_for(key: Key, mods: tui.Mods, page: i32) -> Action? {
   if key is :tab and mods is :shift { return :route(:back) }

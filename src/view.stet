@@ -27,18 +27,35 @@ pub fn show(edit app: App) {
   legend = if app.zoom is :one_trip { trip_sheet.legend() } else { landscape.legend(app) }
   ui.styled_text(legend, wraps: false)
   if app.notice.is_empty() {
-    ui.label("arrows pan  + - zoom  c crowded  x excluded  Tab route  q quit", style: palette.muted)
+    ui.label(keys.reminder, style: palette.muted)
   } else {
     ui.label(app.notice, style: palette.strong)
   }
 
-  if ui.is_pressed(:char('q')) { ui.quit() }
+  if app.is_showing_help { help_dialog() }
+}
+
+fn help_dialog() {
+  ui.dialog("help", "Keys", width: :fixed(68), () => {
+    for (key, meaning) in keys.help {
+      ui.styled_text([Run { text: key.pad_end(17), style: palette.strong }, Run { text: meaning }])
+    }
+
+    ui.label("Press one of these, or Esc to close this.", style: palette.muted)
+  })
 }
 
 fn handle_keys(edit app: App, page: Size) {
   ui.intercept_keys(event => {
     :key(key, mods) = event else return false
-    app.act(keys.action_for(key, mods, i32(page)) else return false)
+    if mods.has_ctrl { return false }  // Ctrl-C, Ctrl-L and Ctrl-Z keep their usual meanings.
+    action = keys.action_for(key, mods, i32(page))
+
+    // Esc only closes the help, though every other key goes on to do what the help says it does.
+    is_closing_help = app.is_showing_help and key is :escape
+    app.is_showing_help = key is :char('?') and not app.is_showing_help
+    if key is :char('q') { ui.quit() }
+    if action is some(chosen) and not is_closing_help { app.act(chosen) }
     true
   })
 }

@@ -115,6 +115,19 @@ test "lowering the allowance takes a trip out of the averages, and raising it pu
   expect lines_after(">".repeat(95))[0].ends_with("0 excluded (over 100%)")
 }
 
+test "? lists the keys, Esc closes the list, and a listed key works at once" {
+  expect frame_after("?").text().contains("the next or previous crowded stretch")
+  expect lines_after("?\x1b") == lines_after("") and lines_after("??") == lines_after("")
+  expect lines_after("?c") == lines_after("c")
+}
+
+test "q quits on a screen of any size, even from the help" {
+  var state = small_app(), session = ui.Session.new(each((80, 24), (20, 3), (1, 1)))
+  session.send_keys(each("q", "?q"))
+  _ = render(edit session, edit state)
+  expect session.has_quit()
+}
+
 test "a small screen follows the cursor" {
   lines = lines_after("Glll", (32, 10))
   expect lines[1].starts_with("Stops 3-4 of 5") and lines[2].starts_with("Trip 6 of 6")
@@ -130,7 +143,7 @@ test "Tab and Shift-Tab change the route" {
   expect lines_after("\t\x1b[Z")[0].starts_with("Route 7")
 }
 
-const all_keys = "hjklgG[]\t +-cCxXv<>"
+const all_keys = "hjklgG[]\t +-cCxXv<>?"
 
 test "any keys can be typed on a screen of any size" (choices: List<u8>, columns: u8, rows: u8) {
   var typed = Text()
