@@ -5,26 +5,27 @@ import ./palette
 import ./typical { Tally }
 import ./words
 
+// The figures come first, so that long stop names can't push them off the screen.
 pub fn leg(state: App) -> List<Run> {
   stops = state.route().stops
   here = stops[state.stop].name
   next = stops.get(state.stop + 1)
-    else return [Run { text: here, style: palette.strong }, Run { text: ": the end of the route" }]
+    else return [Run { text: "The end of the route: " }, Run { text: here, style: palette.strong }]
 
   [
+    Run { text: "{load_in_words(state)}: " },
     Run { text: "{here} → {next.name}", style: palette.strong },
-    Run { text: ": {load_in_words(state)}" },
   ]
 }
 
 fn load_in_words(state: App) -> Text {
   if state.zoom is :hours {
-    total = state.cell(state.row(), state.stop) else return "no usable trip runs here"
+    total = state.cell(state.row(), state.stop) else return "No usable trip runs here"
     over = total.trips.with_noun("trip", "trips")
     return "{total.load()} aboard over {over}, {share_in_words(total)}"
   }
 
-  load = state.trip().load_leaving(state.stop) else return "this trip doesn't run here"
+  load = state.trip().load_leaving(state.stop) else return "This trip doesn't run here"
   "{load.people} aboard, raw {load.raw}, {share_in_words(Tally.of(load))}"
 }
 

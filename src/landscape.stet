@@ -25,7 +25,8 @@ pub fn draw(edit frame: Frame, state: App) {
     }
 
     for stop in stops.first..stops.end {
-      frame.put_row(column_of(stop, stops), y, [cell(state, bands, row, stop)])
+      run = cell(state, bands, row, stop)
+      frame.put(column_of(stop, stops), y, run.text, run.style)
     }
   }
 }
@@ -56,8 +57,10 @@ fn draw_heading(edit frame: Frame, state: App, stops: Window) {
   names = state.route().stops
   for stop in stops.first..stops.end {
     style = if stop == state.stop { palette.cursor } else { palette.plain }
-    frame.put(column_of(stop, stops), stop % heading_rows, "┌", palette.muted)
-    frame.append(tui.truncate(names[stop].name, heading_rows * cell_width - 1), style)
+    x = column_of(stop, stops)
+    room = (frame.columns - x).clamp(1, heading_rows * cell_width) - 1
+    frame.put(x, stop % heading_rows, "┌", palette.muted)
+    frame.append(tui.truncate(names[stop].name, room), style)
   }
 
   frame.put(0, 0, "Stops {stops.first + 1}-{stops.end} of {names.size}", palette.muted)

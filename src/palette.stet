@@ -48,12 +48,13 @@ pub fn style_for(bands: [Band], value: Size) -> Style {
   (bands.last_where(band => band.from <= value) else panic("the first band is from 0")).style
 }
 
-// A bar that's as high as the share of a load that rests on corrections.
+// A bar that's as high as the share of a load that rests on corrections, to the nearest eighth.
+// Any share at all shows.
 pub fn gauge(percent: Size) -> Str {
   require percent <= 100
 
   bars = [" ", "▁", "▂", "▃", "▄", "▅", "▆", "▇", "█"]
-  bars[(percent * 8).ceil_div(100)]
+  if percent == 0 { bars[0] } else { bars[max((percent * 8 + 50) / 100, 1)] }
 }
 
 test "only a crowded load is red" (crowded: CrowdedLoad) {

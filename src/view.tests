@@ -27,8 +27,8 @@ test "the landscape has every trip, with its loads and how much of them is corre
     Trip 1 of 6                ┌Mill       ┌Quay
                 correction         ┌Market
     Mon  2 Mar 07:10        10  20  15  10   ·
-    Mon  2 Mar 07:40    6%  57▁ 25▂ 49▂ 53▂  ·
-    Mon  2 Mar 08:10 ✗ 34%  60▄ 80▄ 53█ 27█  ·
+    Mon  2 Mar 07:40    6%  57▁ 25▂ 49▁ 53▁  ·
+    Mon  2 Mar 08:10 ✗ 34%  60▄ 80▄ 53▇ 27█  ·
     Wed  4 Mar 07:15        50  70  40  20   ·
     Wed  4 Mar 08:05         4   2   ·   ·   ·
     Sat  7 Mar 09:00 ✗100%   0   0█  0   0   ·
@@ -68,25 +68,25 @@ fn caption_after(typed: Str) -> List<Text> { lines_after(typed)[12..14] }
 
 test "the caption says what the selected load rests on" {
   expect caption_after("") == [
-    "Depot → Mill: 10 aboard, raw 10, as counted",
+    "10 aboard, raw 10, as counted: Depot → Mill",
     "2026-03-02 07:10: consistent, and left alone",
   ]
   expect caption_after("jl") == [
-    "Mill → Market: 25 aboard, raw 30, 20% rests on corrections",
+    "25 aboard, raw 30, 20% rests on corrections: Mill → Market",
     "2026-03-02 07:40: balanced by changing 10 of 190 ons and offs (6%)",
   ]
   expect caption_after("jj")[1]
     == "2026-03-02 08:10: excluded, as it needs 60 of 180 ons and offs (34%) changed"
   expect caption_after("-") == [
-    "Depot → Mill: 39 aboard over 3 trips, 3% rests on corrections",
+    "39 aboard over 3 trips, 3% rests on corrections: Depot → Mill",
     "Mon-Fri 07:00: averages 3 trips, and leaves out 0",
   ]
 }
 
 test "the caption says why a cell is empty" {
-  expect caption_after("llll")[0] == "Quay: the end of the route"
-  expect caption_after("Gkll")[0] == "Market → School: this trip doesn't run here"
-  expect caption_after("G-")[0] == "Depot → Mill: no usable trip runs here"
+  expect caption_after("llll")[0] == "The end of the route: Quay"
+  expect caption_after("Gkll")[0] == "This trip doesn't run here: Market → School"
+  expect caption_after("G-")[0] == "No usable trip runs here: Depot → Mill"
 }
 
 test "a crowded load is red, unless its trip is excluded" {
@@ -102,7 +102,7 @@ test "a jump says what it found, until the next key" {
 }
 
 test "v shows the percentage of each load that rests on corrections" {
-  expect lines_after("v")[5] == "Mon  2 Mar 07:40    6%   6▁ 20▂ 13▂ 14▂  ·"
+  expect lines_after("v")[5] == "Mon  2 Mar 07:40    6%   6▁ 20▂ 13▁ 14▁  ·"
   expect style_of(frame_after("v"), 5, "20")?.background == :numbered(127)
   expect lines_after("vv") == lines_after("")
 }
@@ -126,6 +126,14 @@ test "q quits on a screen of any size, even from the help" {
   session.send_keys(each("q", "?q"))
   _ = render(edit session, edit state)
   expect session.has_quit()
+}
+
+test "a stop name that's cut off by the screen's edge says so" {
+  expect lines_after("", (40, 16))[1].ends_with("┌Sch…")
+}
+
+test "a cell with no gauge is colored across its whole width" {
+  expect style_of(frame_after(""), 7, " 50  70 ")?.background == :numbered(160)
 }
 
 test "a small screen follows the cursor" {
