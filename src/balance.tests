@@ -85,3 +85,23 @@ test "no smaller correction would do" (stops: ShortTrip) {
   trip = counts(stops.map(stop => Size(stop.0)), stops.map(stop => Size(stop.1)))
   expect correction(trip, balance(trip)) == least_correction_by_search(trip)
 }
+
+test "where one scaling is enough, each count is within a person of its exact share" (
+  ons: List<u16>,
+  offs: List<u16>,
+) {
+  // Everyone boards before anyone gets off, so the bus is never empty on the way.
+  trip = counts(
+    ons.map(on => Size(on)) + List.filled(offs.size, Size(0)),
+    List.filled(ons.size, Size(0)) + offs.map(off => Size(off)),
+  )
+
+  corrected = balance(trip)
+  (on, off, total) = (F64(trip.ons.sum()), F64(trip.offs.sum()), F64(corrected.ons.sum()))
+  if on == 0.0 or off == 0.0 { return }
+  expect (total - 2.0 * on * off / (on + off)).abs() <= 0.5
+  for stop in 0..trip.ons.size {
+    expect (F64(corrected.ons[stop]) - F64(trip.ons[stop]) * total / on).abs() < 1.0
+    expect (F64(corrected.offs[stop]) - F64(trip.offs[stop]) * total / off).abs() < 1.0
+  }
+}

@@ -1,5 +1,5 @@
 // A small survey that the tests of the app and its screens share.
-import ./app { App, Limits }
+import ./app { App, CrowdedLoad, Limits }
 import ./survey { Survey }
 
 const stop_names = ["Depot", "Mill", "Market", "School", "Quay"]
@@ -16,10 +16,10 @@ const trips: List<(Text, Text, List<(Int, Int)>)> = [
   ("9", "2026-03-04,08:00", [(5, 0), (0, 5)]),
 ]
 
-pub fn app_of(csv_text: Str) -> App {
+pub fn app_of(csv_text: Str, crowded: CrowdedLoad = 50) -> App {
   var counts = Survey.new()
   counts.add_csv(csv_text) catch e { panic("{e.message()}") }
-  App.new(counts.into_routes(), Limits { allowance: 10, crowded: 50 })
+  App.new(counts.into_routes(), Limits { allowance: 10, crowded })
 }
 
 pub fn small_app() -> App {

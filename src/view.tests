@@ -1,5 +1,6 @@
 // A Session runs the view with no terminal.
-import ./helpers { small_app }
+import time
+import ./helpers { app_of, small_app }
 
 fn render(edit session: ui.Session, edit state: App) -> tui.Frame {
   session.render((edit provider) => with ui.View = edit provider { show(edit state) })
@@ -157,4 +158,30 @@ test "any keys can be typed on a screen of any size" (choices: List<u8>, columns
   var typed = Text()
   for choice in choices { typed.push(all_keys[choice % all_keys.size]) }
   _ = frame_after(typed, (Int(columns % 100), Int(rows % 30)))
+}
+
+// This includes routes with one stop, trips with gaps, and counts from a jammed clicker.
+test "any survey can be explored" (
+  rows: Map<(Bool, time.Day, Bool, u8), (u16, u16)>,
+  choices: List<u8>,
+  crowded: app.CrowdedLoad,
+) {
+  var text = "route,date,departure,sequence,stop,on,off\n0,2026-03-01,0:00,0,駅,999999999,1\n"
+  for (route, day, is_late, stop), (on, off) in rows {
+    text.add("{route},2026-03-{day.zero_pad(2)},{if is_late { "47:59" } else { "8:00" }},")
+    text.add("{stop},Stop\t{stop},{on},{off}\n")
+  }
+
+  var state = app_of(text, crowded), session = ui.Session.new((60, 14))
+  for choice in choices {
+    session.send_keys(all_keys[choice % all_keys.size..][..1])
+    expect render(edit session, edit state).text().contains("Route ")
+  }
+}
+
+test "the highest limit for crowding can be drawn at every zoom" {
+  text = "route,date,departure,sequence,stop,on,off\n7,2026-03-02,8:00,1,A,9,0\n7,2026-03-02,8:00,2,B,0,8"
+  var state = app_of(text, Int.max_value()), session = ui.Session.new((80, 24))
+  session.send_keys(each("c", "-c", "+c"))
+  expect render(edit session, edit state).text().contains("Nothing here is crowded")
 }
