@@ -66,7 +66,7 @@ fn run_on_screen(edit state: App) -> ui.Ending {
 fn main() -> u8 {
   options = cli.read<Options>("busload") catch e { return cli.report(e) }
   if options.sample {
-    io.write_stdout(sample.month()) catch e { return io.report(1, "busload: {e}") }
+    Console.print(sample.month().trim_end())
     return 0
   }
 
