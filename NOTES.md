@@ -19,3 +19,24 @@
 4. A trip that needs more than the allowed correction is in no average, and every other trip is.
 5. Every trip that was loaded stays visible, with its raw counts as the surveyor wrote them.
 6. The jump keys reach every crowded stretch and every excluded trip of a route, and nothing else.
+
+## Other rules
+- The part of a load that rests on corrections is its difference from the load that the raw counts
+  give, as a share of the corrected load, up to 100%. In an average, those differences don't cancel.
+- Percentages round up, so 0% means untouched. Average loads round to the nearest person, and it's
+  the rounded figure that's colored and called crowded.
+- An excluded trip shows the loads that it would have if it were corrected. It's never crowded.
+- A crowded stretch is one or more crowded legs in a row, and the jump lands on its fullest leg.
+  Among hours, it's the average that has to be crowded. Jumps stay on the route, and wrap around.
+- From hours, `x` zooms in on a trip that the hour left out, or else on the next excluded trip.
+- Zooming in from an hour returns to the last trip if it's in that hour, and otherwise opens the
+  hour's fullest usable trip at the cursor.
+- In one trip's figures, up and down move along the stops, and left and right change the trip.
+- A trip belongs to the hour in which it began. Times run to 47:59, so 25:10 on a Friday is a
+  weekday's hour 25. Public holidays aren't known.
+- A stop with no row wasn't served. The load is carried past it, and a trip counts in no average
+  before its first stop or after its last.
+- A bad row stops the loading, with its file and line, and exit code 1. That includes a blank
+  count, a second row for one stop of a trip, and two names for one sequence number of a route.
+- A trip's ons and offs can add up to at most a billion, which keeps the arithmetic exact. The grid
+  shows a load of 1,000 or more as `1k+`, and the caption has the figure.
