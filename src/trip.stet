@@ -81,6 +81,7 @@ fn running_loads(raw: Counts, corrected: Counts) -> List<Load> {
 
   var loads = List<Load>(), load = Load { people: 0, raw: 0 }
   for visit in 0..raw.ons.size {
+    // Before each stop, both loads are those that left the stop before.
     invariant load.people == aboard_after(corrected, visit - 1)
     invariant load.raw == aboard_after(raw, visit - 1)
 

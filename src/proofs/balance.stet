@@ -125,8 +125,6 @@ proof fn distance_covers_halves(a: [Size], b: [Size], turn: Int) {
   require 0 <= turn <= a.size == b.size
   claim distance(a, b)
     >= (a[..turn].sum() - b[..turn].sum()).abs() + (a[turn..].sum() - b[turn..].sum()).abs()
-
-  prove a[..turn] + a[turn..] == a and b[..turn] + b[turn..] == b
 }
 
 proof fn none_is_closer(
