@@ -49,9 +49,10 @@ fn handle_keys(edit app: App, page: Size) {
   ui.intercept_keys(event => {
     :key(key, mods) = event else return false
     if mods.has_ctrl { return false }  // Ctrl-C, Ctrl-L and Ctrl-Z keep their usual meanings.
+    if app.is_showing_help and key is :page_up | :page_down { return false }  // These scroll it.
     action = keys.action_for(key, mods, i32(page))
 
-    // Esc only closes the help, though every other key goes on to do what the help says it does.
+    // Esc only closes the help, though the other keys go on to do what the help says it does.
     is_closing_help = app.is_showing_help and key is :escape
     app.is_showing_help = key is :char('?') and not app.is_showing_help
     if key is :char('q') { ui.quit() }

@@ -122,6 +122,11 @@ test "? lists the keys, Esc closes the list, and a listed key works at once" {
   expect lines_after("?c") == lines_after("c")
 }
 
+test "on a short screen, Page Down scrolls to the end of the help" {
+  expect not frame_after("?", (60, 14)).text().contains("Esc to close")
+  expect frame_after("?\x1b[6~", (60, 14)).text().contains("Esc to close")
+}
+
 test "q quits on a screen of any size, even from the help" {
   var state = small_app(), session = ui.Session.new(each((80, 24), (20, 3), (1, 1)))
   session.send_keys(each("q", "?q"))
@@ -175,7 +180,8 @@ test "any survey can be explored" (
   var state = app_of(text, crowded), session = ui.Session.new((60, 14))
   for choice in choices {
     session.send_keys(all_keys[choice % all_keys.size..][..1])
-    expect render(edit session, edit state).text().contains("Route ")
+    screen = render(edit session, edit state).text()
+    expect screen.starts_with(if state.is_showing_help { "╭ Keys" } else { "Route " })
   }
 }
 
