@@ -34,6 +34,7 @@ pub fn balance(counted: Counts) -> Counts {
   claim result.ons.size == counted.ons.size
   claim is_consistent(result)
   claim if is_consistent(counted) { result == counted }
+  claim people_changed(counted, result) <= counted.ons.sum() + counted.offs.sum()
 
   // Nobody is made up at a stop where nobody was counted.
   claim keeps_zeros(counted.ons, result.ons) and keeps_zeros(counted.offs, result.offs)
@@ -50,6 +51,7 @@ pub fn balance(counted: Counts) -> Counts {
   pairs = Counts { ons: [0] + counted.ons, offs: counted.offs + [0] }
   balanced = balance_pairs(pairs)
   corrected = Counts { ons: balanced.ons[1..], offs: balanced.offs[..counted.offs.size] }
+  prove people_changed(pairs, balanced) <= pairs.ons.sum() + pairs.offs.sum()
   proof ends_are_empty(pairs, balanced)
   proof pairing_keeps_consistency(corrected)
   proof pairing_keeps_distance(counted, corrected)

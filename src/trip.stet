@@ -37,6 +37,7 @@ pub type Trip {
   claim if balance.is_consistent(@raw) { @corrected == @raw }
   claim @people_counted == @raw.ons.sum() + @raw.offs.sum()
   claim @people_changed == balance.people_changed(@raw, @corrected)
+  claim @people_changed <= @people_counted
   claim every visit, load in @loads {
     load.people == aboard_after(@corrected, visit) and load.raw == aboard_after(@raw, visit)
   }
@@ -94,15 +95,24 @@ fn running_loads(raw: Counts, corrected: Counts) -> List<Load> {
 }
 
 pub fn Trip.is_usable(self, allowance: Allowance) -> Bool {
+  claim never panics
   claim result
     == (100 * balance.people_changed(@raw, @corrected)
       <= allowance * (@raw.ons.sum() + @raw.offs.sum()))
+
+  // A consistent trip is never excluded, and nor is any trip at the highest allowance.
+  claim if balance.is_consistent(@raw) or allowance == 100 { result }
 
   @percent_changed() <= allowance
 }
 
 // This rounds up, so it's the lowest allowance under which the trip is usable.
 pub fn Trip.percent_changed(self) -> Size {
+  claim result <= 100
+  claim every allowance: Allowance {
+    (result <= allowance) == (100 * @people_changed <= allowance * @people_counted)
+  }
+
   if @people_changed == 0 { 0 } else { (100 * @people_changed).ceil_div(@people_counted) }
 }
 
