@@ -23,8 +23,8 @@ pub fn Load.shift(self) -> Size { (@people - @raw).abs() }
 
 pub type Trip {
   pub readonly departure: Departure,
-  // The positions on the route of the stops that were served, in rising order. The other lists
-  // have an item for each of these.
+  // The positions on the route of the stops that were served. The other lists have an item for
+  // each of these.
   pub readonly stops: List<Size>,
   pub readonly raw: Counts,
   pub readonly corrected: Counts,
@@ -33,6 +33,7 @@ pub type Trip {
   pub readonly people_changed: Size,
 }
   claim @stops.size == @raw.ons.size == @corrected.ons.size == @loads.size
+  claim is_rising(@stops)
   claim balance.is_consistent(@corrected)
   claim if balance.is_consistent(@raw) { @corrected == @raw }
   claim @people_counted == @raw.ons.sum() + @raw.offs.sum()
@@ -42,6 +43,12 @@ pub type Trip {
     load.people == aboard_after(@corrected, visit) and load.raw == aboard_after(@raw, visit)
   }
 
+pub spec fn is_rising(positions: [Size]) -> Bool {
+  every later in 0..positions.size {
+    every earlier in 0..later { positions[earlier] < positions[later] }
+  }
+}
+
 pub spec fn aboard_after(counts: Counts, visit: Int) -> Int {
   if not 0 <= visit < counts.ons.size { return 0 }
   counts.ons[..visit + 1].sum() - counts.offs[..visit + 1].sum()
@@ -49,6 +56,7 @@ pub spec fn aboard_after(counts: Counts, visit: Int) -> Int {
 
 pub fn Trip.new(take departure: Departure, take stops: List<Size>, take raw: Counts) -> Trip {
   require stops.size == raw.ons.size
+  require every visit in 1..stops.size { stops[visit - 1] < stops[visit] }
   claim result.raw == raw and result.stops == stops and result.departure == departure
 
   // A trip is never excluded if there's any consistent version of it within the allowance.
@@ -116,9 +124,29 @@ pub fn Trip.percent_changed(self) -> Size {
   if @people_changed == 0 { 0 } else { (100 * @people_changed).ceil_div(@people_counted) }
 }
 
+// The trip has begun by this stop of the route, and has somewhere still to go.
+pub spec fn Trip.runs_from(self, stop: Int) -> Bool {
+  @stops.any(served => served <= stop) and @stops.any(served => served > stop)
+}
+
+// The people aboard after the last stop that the trip serves, up to this one of the route.
+pub spec fn aboard_leaving(stops: [Size], counts: Counts, stop: Int) -> Int {
+  aboard_after(counts, stops.count(served => served <= stop) - 1)
+}
+
 // The load between this stop of the route and the next, or none if the trip doesn't run there. A
 // bus that skips a stop carries its load past it.
 pub fn Trip.load_leaving(self, stop: Size) -> Load? {
+  claim never panics
+  claim (result is not none) == @runs_from(stop)
+  claim if result is some(load) {
+    load.people == aboard_leaving(@stops, @corrected, stop)
+      and load.raw == aboard_leaving(@stops, @raw, stop)
+  }
+
   visits = @stops.partition_point(served => served <= stop)
+  prove @stops[..visits].count(served => served <= stop) == visits
+  prove @stops[visits..].count(served => served <= stop) == 0
+  prove @stops.count(served => served <= stop) == visits
   if 0 < visits < @stops.size { @loads[visits - 1] } else { none }
 }

@@ -31,3 +31,27 @@ test "the largest counts don't overflow" {
   trip = trip_of([0, 1], [on, 0], [0, max_people - on])
   expect trip.people_changed == (2 * on - max_people).abs() and trip.is_usable(100)
 }
+
+type RouteStop = Int where 0 <= it < 8
+
+test "each load is what a passenger would count, on a trip with any gaps" (
+  visits: Map<RouteStop, (u8, u8)>,
+) {
+  served = visits.entry_list().sorted_by(visit => visit.key)
+  trip = trip_of(
+    served.map(visit => Size(visit.key)),
+    served.map(visit => Size(visit.value.0)),
+    served.map(visit => Size(visit.value.1)),
+  )
+
+  var aboard = Load { people: 0, raw: 0 }, done = 0
+  for stop in 0..8 {
+    if visits.get(stop) is some((on, off)) {
+      aboard.raw += Int(on) - Int(off)
+      aboard.people += trip.corrected.ons[done] - trip.corrected.offs[done]
+      done += 1
+    }
+
+    expect trip.load_leaving(stop) == if 0 < done < visits.size { aboard } else { none }
+  }
+}
