@@ -14,13 +14,16 @@ pub data Hour { days: Days, hour: Int, trips: List<Size> }
 pub data Tally { trips: Size = 0, people: Size = 0, shift: Size = 0 }
 
 pub fn Tally.of(load: Load) -> Tally {
+  claim result.trips == 1 and result.people == load.people
+  claim result.shift == (load.people - load.raw).abs()
+
   Tally { trips: 1, people: load.people, shift: load.shift() }
 }
 
-// The average load, to the nearest person.
+// The average load, to the nearest person. A half rounds up.
 pub fn Tally.load(self) -> Size {
   require @trips > 0
-  claim 2 * (result * @trips - @people).abs() <= @trips
+  claim -@trips < 2 * (result * @trips - @people) <= @trips
 
   (2 * @people + @trips) / (2 * @trips)
 }
@@ -28,6 +31,10 @@ pub fn Tally.load(self) -> Size {
 // How much of the load rests on corrections. It rounds up, so only an untouched load shows 0.
 pub fn Tally.percent_corrected(self) -> Size {
   claim result <= 100 and (result == 0) == (@shift == 0)
+
+  // It never understates the share, and overstates it by less than one point.
+  claim if 0 < @shift <= @people { (result - 1) * @people < 100 * @shift <= result * @people }
+  claim if @shift > @people { result == 100 }
 
   if @shift == 0 { 0 } else { (100 * @shift).ceil_div(max(@people, @shift)) }
 }

@@ -53,3 +53,10 @@ test "one trip's correction doesn't hide another's" {
 test "a load that was corrected to nothing rests wholly on corrections" {
   expect Tally.of(Load { people: 0, raw: -3 }).percent_corrected() == 100
 }
+
+test "the share that rests on corrections rounds up, and stops at 100" {
+  shares = [(0, 0), (1, 1000), (10, 1000), (11, 1000), (1, 3), (991, 1000), (7, 7), (8, 7)].map(
+    ((shift, people)) => Tally { trips: 1, people, shift }.percent_corrected()
+  )
+  expect shares == [0, 1, 1, 2, 34, 100, 100, 100]
+}
