@@ -6,22 +6,33 @@ import ./typical { Days, Hour }
 // `sequence` is the stop's number in the file. Those rise along the route, but may have gaps.
 pub data Stop { sequence: Int, name: Text }
 
-// The trips are in order of departure.
 pub type Route {
   pub readonly name: Text,
   pub readonly stops: List<Stop>,
   pub readonly trips: List<Trip>,
   pub readonly hours: List<Hour>,
 } where stops.size > 0 and trips.size > 0
+  claim every at in 1..@trips.size { @trips[at - 1].departure <= @trips[at].departure }
+  claim typical.are_hours_of(@hours, @trips)
 
 pub fn Route.new(take name: Text, take stops: List<Stop>, take trips: List<Trip>) -> Route {
   require stops.size > 0 and trips.size > 0
+  claim result.name == name and result.stops == stops
+  claim is_permutation(result.trips, old trips)
 
   trips.sort_by(each_trip => each_trip.departure)
   Route { hours: typical.hours_of(trips), name, stops, trips }
 }
 
 pub fn Route.hour_of(self, position: Size) -> Size {
+  require position < @trips.size
+  claim never panics
+  claim typical.begins_in(@trips[position], @hours[result].days, @hours[result].hour)
+
+  prove every hour in @hours {
+    if typical.begins_in(@trips[position], hour.days, hour.hour) { hour.trips.has(position) }
+  }
+
   @hours.find_where(hour => hour.trips.has(position)) else panic("every trip is in an hour")
 }
 

@@ -47,10 +47,56 @@ fn days_of(departure: Departure) -> Days {
   }
 }
 
+// A trip belongs to the hour in which it began.
+pub spec fn begins_in(one: Trip, days: Days, hour: Int) -> Bool {
+  weekday = one.departure.date.weekday()
+  3600 * hour <= one.departure.time < 3600 * (hour + 1) and match days {
+    :weekdays => weekday <= 5
+    :saturdays => weekday == 6
+    :sundays => weekday == 7
+  }
+}
+
+// The positions of the trips that begin in this hour, each once.
+pub spec fn positions_in(trips: [Trip], days: Days, hour: Int) -> [Int] {
+  claim every at in result { 0 <= at < trips.size and begins_in(trips[at], days, hour) }
+  claim every at, one in trips {
+    if begins_in(one, days, hour) { result.has(at) }
+  }
+
+  last = trips.last() else return []
+  before = positions_in(trips[..trips.size - 1], days, hour)
+  if begins_in(last, days, hour) { before + [trips.size - 1] } else { before }
+}
+
+// Each hour has all the trips that begin in it and no others, and no trip's hour is missing.
+pub spec fn are_hours_of(hours: [Hour], trips: [Trip]) -> Bool {
+  (every hour in hours {
+    hour.trips.size > 0 and hour.trips == positions_in(trips, hour.days, hour.hour)
+  }) and every one in trips { hours.any(hour => begins_in(one, hour.days, hour.hour)) }
+}
+
 // The hours in which any trip leaves: weekdays first, and each kind of day from morning to night.
 pub fn hours_of(trips: [Trip]) -> List<Hour> {
+  claim are_hours_of(result, trips)
+  claim every at in 1..result.size {
+    (Int(result[at - 1].days), result[at - 1].hour) < (Int(result[at].days), result[at].hour)
+  }
+
   var by_hour = Map<(Days, Int), List<Size>>()
   for at, one in trips {
+    invariant every days: Days, hour: Int {
+      if by_hour.get((days, hour)) is some(positions) {
+        positions.size > 0 and positions == positions_in(trips[..at], days, hour)
+      } else {
+        positions_in(trips[..at], days, hour).size == 0
+      }
+    }
+
+    invariant every done in trips[..at] {
+      by_hour.has((days_of(done.departure), done.departure.time / 3600))
+    }
+
     by_hour.get_or_insert((days_of(one.departure), one.departure.time / 3600), []).push(at)
   }
 
