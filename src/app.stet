@@ -74,6 +74,8 @@ pub fn App.row_count(self) -> Size {
 }
 
 pub fn App.is_excluded(self, row: Size) -> Bool {
+  claim result == (@zoom is not :hours and @route().trips[row].needs_more_than(@limits.allowance))
+
   @zoom is not :hours and not @route().trips[row].is_usable(@limits.allowance)
 }
 
@@ -83,6 +85,29 @@ pub fn App.usable_count(self, hour: Hour) -> Size {
 
 // The load leaving a stop in one row, or none if there's nothing to show there.
 pub fn App.cell(self, row: Size, stop: Size) -> Tally? {
+  // Among trips, it's that trip's own load, whether or not it's excluded.
+  claim if @zoom is not :hours {
+    shown = @route().trips[row]
+    if result is some(total) {
+      shown.runs_from(stop)
+        and total.trips == 1
+        and total.people == shown.corrected_load(stop)
+        and total.shift == shown.shift(stop)
+    } else {
+      not shown.runs_from(stop)
+    }
+  }
+
+  // Among hours, it adds up all of that hour's usable trips and no others, under the allowance
+  // that's in force. It's none only if there aren't any.
+  claim if @zoom is :hours {
+    hour = @route().hours[row]
+    in_hour = typical.trips_in(@route().trips, hour.days, hour.hour)
+    typical.is_tally_of(result else Tally {}, in_hour, stop, @limits.allowance)
+  }
+
+  claim if result is some(total) { total.trips > 0 }
+
   trips = @route().trips
   if @zoom is not :hours { return Tally.of(try trips[row].load_leaving(stop)) }
   total = typical.tally(trips, @route().hours[row].trips, stop, @limits.allowance)

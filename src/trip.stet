@@ -102,6 +102,10 @@ fn running_loads(raw: Counts, corrected: Counts) -> List<Load> {
   loads
 }
 
+pub spec fn Trip.needs_more_than(self, allowance: Allowance) -> Bool {
+  100 * @people_changed > allowance * @people_counted
+}
+
 pub fn Trip.is_usable(self, allowance: Allowance) -> Bool {
   claim never panics
   claim result
@@ -129,10 +133,16 @@ pub spec fn Trip.runs_from(self, stop: Int) -> Bool {
   @stops.any(served => served <= stop) and @stops.any(served => served > stop)
 }
 
-// The people aboard after the last stop that the trip serves, up to this one of the route.
-pub spec fn aboard_leaving(stops: [Size], counts: Counts, stop: Int) -> Int {
-  aboard_after(counts, stops.count(served => served <= stop) - 1)
+// The trip's last visit, up to and including this stop of the route.
+spec fn Trip.last_visit(self, stop: Int) -> Int { @stops.count(served => served <= stop) - 1 }
+
+pub spec fn Trip.corrected_load(self, stop: Int) -> Int {
+  aboard_after(@corrected, @last_visit(stop))
 }
+
+pub spec fn Trip.raw_load(self, stop: Int) -> Int { aboard_after(@raw, @last_visit(stop)) }
+
+pub spec fn Trip.shift(self, stop: Int) -> Int { (@corrected_load(stop) - @raw_load(stop)).abs() }
 
 // The load between this stop of the route and the next, or none if the trip doesn't run there. A
 // bus that skips a stop carries its load past it.
@@ -140,8 +150,7 @@ pub fn Trip.load_leaving(self, stop: Size) -> Load? {
   claim never panics
   claim (result is not none) == @runs_from(stop)
   claim if result is some(load) {
-    load.people == aboard_leaving(@stops, @corrected, stop)
-      and load.raw == aboard_leaving(@stops, @raw, stop)
+    load.people == @corrected_load(stop) and load.raw == @raw_load(stop)
   }
 
   visits = @stops.partition_point(served => served <= stop)

@@ -57,12 +57,18 @@ pub spec fn begins_in(one: Trip, days: Days, hour: Int) -> Bool {
   }
 }
 
+pub spec fn trips_in(trips: [Trip], days: Days, hour: Int) -> [Trip] {
+  trips.filter(one => begins_in(one, days, hour))
+}
+
 // The positions of the trips that begin in this hour, each once.
 pub spec fn positions_in(trips: [Trip], days: Days, hour: Int) -> [Int] {
   claim every at in result { 0 <= at < trips.size and begins_in(trips[at], days, hour) }
   claim every at, one in trips {
     if begins_in(one, days, hour) { result.has(at) }
   }
+
+  claim identical(result.map(at => trips[at]), trips_in(trips, days, hour))
 
   last = trips.last() else return []
   before = positions_in(trips[..trips.size - 1], days, hour)
@@ -105,31 +111,23 @@ pub fn hours_of(trips: [Trip]) -> List<Hour> {
   hours
 }
 
-// What a trip should add to an average: nothing, unless it's usable and runs on that leg.
-pub spec fn contribution(one: Trip, stop: Size, allowance: Allowance) -> Load? {
-  if 100 * one.people_changed <= allowance * one.people_counted {
-    one.load_leaving(stop)
-  } else {
-    none
-  }
+// `total` adds up each of these trips that's usable and runs on the leg, and no others.
+pub spec fn is_tally_of(total: Tally, trips: [Trip], stop: Size, allowance: Allowance) -> Bool {
+  averaged = trips.filter(one => not one.needs_more_than(allowance) and one.runs_from(stop))
+  total.trips == averaged.size
+    and total.people == averaged.sum(one => one.corrected_load(stop))
+    and total.shift == averaged.sum(one => one.shift(stop))
 }
 
 // Adds up the loads leaving a stop, of the usable trips among those at these positions.
 pub fn tally(trips: [Trip], positions: [Size], stop: Size, allowance: Allowance) -> Tally {
   require positions.all(at => at < trips.size)
-  claim result.trips == positions.count(at => contribution(trips[at], stop, allowance) is not none)
-  claim result.people
-    == positions.sum(at => contribution(trips[at], stop, allowance)?.people else 0)
-  claim result.shift == positions.sum(at => {
-    if contribution(trips[at], stop, allowance) is some(load) {
-      (load.people - load.raw).abs()
-    } else {
-      0
-    }
-  })
+  claim is_tally_of(result, positions.map(at => trips[at]), stop, allowance)
 
   var total = Tally {}
-  for at in positions {
+  for done, at in positions {
+    invariant is_tally_of(total, positions[..done].map(earlier => trips[earlier]), stop, allowance)
+
     if not trips[at].is_usable(allowance) { continue }
     load = trips[at].load_leaving(stop) else continue
     total.trips += 1
