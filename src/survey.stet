@@ -44,8 +44,16 @@ pub type Survey { routes: Map<Text, RouteRows> }
 
 // Stops and visits are keyed by their sequence numbers.
 type RouteRows { stops: Map<Int, Text> = Map(), trips: Map<Departure, TripRows> = Map() }
+  claim every _, trip_rows in @trips {
+    every sequence, _ in trip_rows.visits { @stops.has(sequence) }
+  }
+
 type TripRows { visits: Map<Int, Visit> = Map(), people: Size = 0 }
 type Visit { on: Size, off: Size }
+
+spec fn RouteRows.visit(self, departure: Departure, sequence: Int) -> Visit? {
+  (try @trips.get(departure)).visits.get(sequence)
+}
 
 pub fn Survey.new() -> Survey { Survey { routes: Map() } }
 
@@ -80,10 +88,25 @@ fn Survey.add_row(edit self, row: csv.Reader) {
   (on, off) = (number_in(row, "on"), number_in(row, "off"))
 
   edit route_rows = @routes.get_or_insert_by(route_name.trim(), () => RouteRows {})
-  earlier = route_rows.stops.get_or_insert(sequence, stop)
+  route_rows.add(departure, sequence, stop, on, off)
+}
+
+fn RouteRows.add(edit self, departure: Departure, sequence: Int, stop: Str, on: Int, off: Int) {
+  require on >= 0 and off >= 0
+  claim if succeeds {
+    @visit(departure, sequence) is some(kept) and kept.on == on and kept.off == off
+  }
+
+  // No row takes the place of an earlier one, or brings in any but itself.
+  claim if succeeds { (old self).visit(departure, sequence) is none }
+  claim every other: Departure, at: Int {
+    (other == departure and at == sequence) or @visit(other, at) == (old self).visit(other, at)
+  }
+
+  earlier = @stops.get_or_insert(sequence, stop)
   if earlier != stop { fail Problem.renamed_stop(sequence, earlier, stop) }
 
-  edit trip_rows = route_rows.trips.get_or_insert_by(departure, () => TripRows {})
+  edit trip_rows = @trips.get_or_insert_by(departure, () => TripRows {})
   if trip_rows.visits.has(sequence) { fail Problem.counted_twice(sequence) }
   if on > max_people or off > max_people - on - trip_rows.people { fail Problem.too_many_people }
   trip_rows.visits[sequence] = Visit { on, off }
@@ -122,25 +145,57 @@ fn sixtieths(digits: Str) -> Int? {
   if digits.size == 2 and number < 60 { Int(number) } else { none }
 }
 
+// Each of these rows is a visit of the trip, at the same stop and with the same counts, and the
+// trip has no other visits.
+spec fn has_visits(one: Trip, stops: [Stop], visits: Map<Int, Visit>) -> Bool {
+  one.stops.size == visits.size and every sequence, visit in visits {
+    any at, position in one.stops {
+      stops.get(position)?.sequence == sequence
+        and one.raw.ons[at] == visit.on
+        and one.raw.offs[at] == visit.off
+    }
+  }
+}
+
+// The route has a trip for each departure that was counted, as it was written, and no others.
+spec fn has_trips(built: Route, rows: RouteRows) -> Bool {
+  built.trips.size == rows.trips.size and every departure, trip_rows in rows.trips {
+    built.trips.any(one => {
+      one.departure == departure and has_visits(one, built.stops, trip_rows.visits)
+    })
+  }
+}
+
 // Balances every trip. The routes are in the order in which they first appeared.
 pub fn Survey.into_routes(take self) -> List<Route> {
+  claim result.size == (old @routes).size
+  claim every at, entry in (old @routes).entry_list() {
+    result[at].name == entry.key and has_trips(result[at], entry.value)
+  }
+
   @routes.map((name, rows) => build_route(name, rows))
 }
 
 fn build_route(name: Str, rows: RouteRows) -> Route {
+  claim result.name == name and has_trips(result, rows)
+
   var stops = rows.stops.map((sequence, stop_name) => Stop { sequence, name: stop_name })
   stops.sort_by(stop => stop.sequence)
-  trips = rows.trips.map((departure, trip_rows) => {
-    visits = trip_rows.visits.entry_list().sorted_by(visit => visit.key)
-    served: List<Size> =
-      visits.map(visit => stops.partition_point(stop => stop.sequence < visit.key))
-    raw = Counts {
-      ons: visits.map(visit => visit.value.on),
-      offs: visits.map(visit => visit.value.off),
-    }
-
-    Trip.new(departure, served, raw)
-  })
-
+  trips = rows.trips.map((departure, trip_rows) => build_trip(departure, trip_rows, stops))
   Route.new(name, stops, trips)
+}
+
+fn build_trip(departure: Departure, rows: TripRows, stops: [Stop]) -> Trip {
+  proved require every at in 1..stops.size { stops[at - 1].sequence <= stops[at].sequence }
+  proved require every sequence, _ in rows.visits { stops.any(stop => stop.sequence == sequence) }
+  claim result.departure == departure and has_visits(result, stops, rows.visits)
+
+  visits = rows.visits.entry_list().sorted_by(visit => visit.key)
+  served: List<Size> = visits.map(visit => stops.partition_point(stop => stop.sequence < visit.key))
+  raw = Counts {
+    ons: visits.map(visit => visit.value.on),
+    offs: visits.map(visit => visit.value.off),
+  }
+
+  Trip.new(departure, served, raw)
 }
