@@ -30,6 +30,61 @@ pub spec fn people_changed(counted: Counts, corrected: Counts) -> Int {
   distance(counted.ons, corrected.ons) + distance(counted.offs, corrected.offs)
 }
 
+// Each count is less than one person away from its exact share of the new total.
+pub spec fn keeps_shares(counted: [Size], corrected: [Size]) -> Bool {
+  keeps_zeros(counted, corrected) and every at, count in counted {
+    count == 0 or (corrected[at] * counted.sum() - count * corrected.sum()).abs() < counted.sum()
+  }
+}
+
+// Taking some percentage off the larger total, and adding the same percentage to the smaller, makes
+// them meet at 2 * on * off / (on + off). This is that, to the nearest person.
+pub spec fn is_meeting_point(total: Int, on: Int, off: Int) -> Bool {
+  2 * (total * (on + off) - 2 * on * off).abs() <= on + off
+}
+
+pub spec fn is_one_scaling(ons: [Size], offs: [Size], new_ons: [Size], new_offs: [Size]) -> Bool {
+  opaque
+  new_ons.sum() == new_offs.sum()
+    and is_meeting_point(new_ons.sum(), ons.sum(), offs.sum())
+    and keeps_shares(ons, new_ons)
+    and keeps_shares(offs, new_offs)
+}
+
+// Scaling `from..to` as one would leave a negative load at `cut`, before rounding, since a larger
+// share of its offs than of its ons come before there.
+pub spec fn needs_cut(ons: [Size], offs: [Size], from: Int, cut: Int, to: Int) -> Bool {
+  opaque
+  0 <= from < cut < to <= ons.size == offs.size
+    and offs[from..cut].sum() * ons[from..to].sum() > ons[from..cut].sum() * offs[from..to].sum()
+}
+
+// The points between a trip's runs, including its start and its end.
+pub spec data Cuts { at: List<Int> }
+
+// Each run is scaled by itself. Every cut is needed: without it there'd be a negative load there,
+// whether the whole trip were scaled as one, or just the two runs beside it.
+pub spec fn is_scaled_in_runs(
+  ons: [Size],
+  offs: [Size],
+  new_ons: [Size],
+  new_offs: [Size],
+  cuts: [Int],
+) -> Bool {
+  ons.size == offs.size >= new_ons.size == new_offs.size
+    and cuts.first() == 0
+    and cuts.last() == new_ons.size
+    and (every run in 1..cuts.size {
+      (from, to) = (cuts[run - 1], cuts[run])
+      0 <= from < to <= new_ons.size
+        and is_one_scaling(ons[from..to], offs[from..to], new_ons[from..to], new_offs[from..to])
+    })
+    and every cut in 1..cuts.size - 1 {
+      needs_cut(ons, offs, 0, cuts[cut], ons.size)
+        and needs_cut(ons, offs, cuts[cut - 1], cuts[cut], cuts[cut + 1])
+    }
+}
+
 pub fn balance(counted: Counts) -> Counts {
   claim result.ons.size == counted.ons.size
   claim is_consistent(result)
@@ -38,6 +93,18 @@ pub fn balance(counted: Counts) -> Counts {
 
   // Nobody is made up at a stop where nobody was counted.
   claim keeps_zeros(counted.ons, result.ons) and keeps_zeros(counted.offs, result.offs)
+
+  // The corrections are proportional. A cut falls between a stop's offs and its ons, so the ons
+  // are set back by one stop here.
+  claim any cuts: Cuts {
+    is_scaled_in_runs(
+      [0] + counted.ons,
+      counted.offs + [0],
+      [0] + result.ons,
+      result.offs + [0],
+      cuts.at,
+    )
+  }
 
   // There's no way to make the trip consistent that changes fewer people.
   claim every other: Counts {
@@ -104,7 +171,12 @@ fn balance_pairs(pairs: Counts) -> Counts {
     people_changed(pairs, result) == unavoidable(pairs.ons, pairs.offs, turn)
   }
 
+  claim any cuts: Cuts {
+    is_scaled_in_runs(pairs.ons, pairs.offs, result.ons, result.offs, cuts.at)
+  }
+
   var ons = List<Size>(), offs = List<Size>()
+  spec var cuts = Cuts { at: [0] }
 
   // The runs before this point have too many offs, and those after it have too many ons.
   spec var turn = 0
@@ -115,6 +187,8 @@ fn balance_pairs(pairs: Counts) -> Counts {
 
     // Once a run has had too many ons, no later one can have too many offs.
     invariant turn == ons.size or is_never_overdrawn(pairs.ons[ons.size..], pairs.offs[ons.size..])
+    invariant is_scaled_in_runs(pairs.ons, pairs.offs, ons, offs, cuts.at)
+    invariant last_cut_is_needed(pairs.ons, pairs.offs, cuts.at)
 
     start = ons.size
     end = start + first_run_size(pairs.ons[start..], pairs.offs[start..])
@@ -127,6 +201,10 @@ fn balance_pairs(pairs: Counts) -> Counts {
     spec has_extra_offs = pairs.offs[start..end].sum() > pairs.ons[start..end].sum()
     prove if has_extra_offs { turn == start }
     spec turn = if has_extra_offs { end } else { turn }
+    proof run_needs_cut(pairs.ons, pairs.offs, start, end)
+    proof next_cut_is_needed(pairs.ons, pairs.offs, cuts.at, end)
+    proof add_run(pairs.ons, pairs.offs, ons, offs, run.ons, run.offs, cuts.at)
+    spec cuts = Cuts { at: cuts.at + [end] }
     ons.append(run.ons)
     offs.append(run.offs)
   }
@@ -144,6 +222,8 @@ fn first_run_size(ons: [Size], offs: [Size]) -> Size {
     is_never_overdrawn(ons[result..], offs[result..])
   }
 
+  claim ratios_fall_after(ons, offs, result, ons.size)
+
   var size: Size = 0, run_on: Size = 0, run_off: Size = 0, on: Size = 0, off: Size = 0
   for at in 0..ons.size {
     invariant size <= at and (at == 0 or size > 0)
@@ -153,6 +233,7 @@ fn first_run_size(ons: [Size], offs: [Size]) -> Size {
 
     // The run so far has the highest ratio yet.
     invariant ratios_are_within(ons, offs, at, run_on, run_off)
+    invariant ratios_fall_after(ons, offs, size, at)
 
     on += ons[at]
     off += offs[at]
@@ -173,6 +254,7 @@ fn balance_run(ons: [Size], offs: [Size]) -> Counts {
   claim is_balanced(result.ons, result.offs)
   claim keeps_zeros(ons, result.ons) and keeps_zeros(offs, result.offs)
   claim distance(ons, result.ons) + distance(offs, result.offs) == (ons.sum() - offs.sum()).abs()
+  claim is_one_scaling(ons, offs, result.ons, result.offs)
 
   total = agreed_total(ons.sum(), offs.sum())
   run = Counts { ons: scale(ons, total), offs: scale(offs, total) }
@@ -188,6 +270,7 @@ fn balance_run(ons: [Size], offs: [Size]) -> Counts {
 fn agreed_total(on: Size, off: Size) -> Size {
   claim min(on, off) <= result <= max(on, off)
   claim if on == 0 or off == 0 { result == 0 }
+  claim is_meeting_point(result, on, off)
 
   share(2 * on, on + off, off)
 }

@@ -105,3 +105,94 @@ test "where one scaling is enough, each count is within a person of its exact sh
     expect (F64(corrected.offs[stop]) - F64(trip.offs[stop]) * total / off).abs() < 1.0
   }
 }
+
+test "a trip is cut only where one scaling would leave a negative load" {
+  // The raw load is -2 at the second stop, but scaling the whole trip mends that.
+  expect balance(counts([20, 0, 20, 0], [0, 22, 0, 38])) == counts([24, 0, 24, 0], [0, 18, 0, 30])
+
+  // Here it wouldn't, so each half meets at its own total.
+  expect balance(counts([20, 0, 60, 0], [0, 30, 0, 40])) == counts([24, 0, 48, 0], [0, 24, 0, 48])
+}
+
+// The ons at one stop, or the offs at one, with what they were corrected to.
+type Door { is_on: Bool, counted: Int, corrected: Int }
+
+fn counted_in(doors: [Door], is_on: Bool) -> Int {
+  doors.filter(door => door.is_on == is_on).sum(door => door.counted)
+}
+
+// If these were scaled as one, would the load between them be negative?
+fn goes_negative_between(before: [Door], after: [Door]) -> Bool {
+  counted_in(before, false) * counted_in(after, true)
+    > counted_in(before, true) * counted_in(after, false)
+}
+
+// Works the other way from `balance`. It cuts after every door movement, and then removes cuts
+// until each one that's left is needed.
+fn runs_by_joining(trip: Counts, corrected: Counts) -> List<List<Door>> {
+  var runs = List<List<Door>>()
+  for stop in 0..trip.ons.size {
+    runs.push([Door { is_on: false, counted: trip.offs[stop], corrected: corrected.offs[stop] }])
+    runs.push([Door { is_on: true, counted: trip.ons[stop], corrected: corrected.ons[stop] }])
+  }
+
+  var cut = 1
+  while cut < runs.size {
+    if goes_negative_between(runs[cut - 1], runs[cut]) {
+      cut += 1
+    } else {
+      after = runs.remove(cut)
+      runs[cut - 1].append(after)
+      cut = 1
+    }
+  }
+
+  runs
+}
+
+fn expect_proportional(trip: Counts) {
+  for run in runs_by_joining(trip, balance(trip)) {
+    (on, off) = (F64(counted_in(run, true)), F64(counted_in(run, false)))
+    total = run.filter(door => door.is_on).sum(door => door.corrected)
+    expect run.sum(door => door.corrected) == 2 * total
+
+    // The same percentage takes both totals to where they meet.
+    change = (off - on) / max(on + off, 1.0)
+    expect (F64(total) - on * (1.0 + change)).abs() < 0.501
+    expect (F64(total) - off * (1.0 - change)).abs() < 0.501
+    for door in run {
+      whole = max(counted_in(run, door.is_on), 1)
+      expect (door.corrected * whole - door.counted * total).abs() < whole
+    }
+  }
+}
+
+type Stop = Int where 0 <= it < 12
+type Miss = neither | on | off
+type Groups = List<(Stop, Stop, u8, Miss)> where it.size <= 40
+
+test "a trip whose surveyor missed some riders is corrected in proportion" (groups: Groups) {
+  var ons = List.filled(12, Size(0)), offs = List.filled(12, Size(0))
+  for (one, other, people, missed) in groups {
+    ons[min(one, other)] += if missed is :on { people - people / 4 } else { people }
+    offs[max(one, other)] += if missed is :off { people - people / 4 } else { people }
+  }
+
+  expect_proportional(counts(ons, offs))
+}
+
+// This comes to at most a billion people, which is the most that a trip may have.
+type Many = Int where 0 <= it <= 62_500_000
+type HugeTrip = List<(Many, Many)> where it.size <= 8
+
+test "any counts are corrected in proportion, up to the largest" (stops: HugeTrip) {
+  expect_proportional(counts(stops.map(stop => Size(stop.0)), stops.map(stop => Size(stop.1))))
+}
+
+test "every trip of four stops with counts up to 2 is corrected in proportion" {
+  // Ratios often tie here.
+  for code in 0..3.pow(8) {
+    digits: List<Size> = List.filled_by(8, place => Size(code / 3.pow(place) % 3))
+    expect_proportional(counts(digits[..4], digits[4..]))
+  }
+}

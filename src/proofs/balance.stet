@@ -20,6 +20,21 @@ spec fn is_run(ons: [Size], offs: [Size]) -> Bool {
   ratios_are_within(ons, offs, ons.size, ons.sum(), offs.sum())
 }
 
+// After `size`, and up to `limit`, the ratio of offs to ons so far is lower than it was there.
+spec fn ratios_fall_after(ons: [Size], offs: [Size], size: Int, limit: Int) -> Bool {
+  0 <= size <= limit <= ons.size == offs.size and every end in size + 1..=limit {
+    offs[..end].sum() * ons[..size].sum() < ons[..end].sum() * offs[..size].sum()
+  }
+}
+
+// The last cut so far is needed, wherever the next run ends.
+spec fn last_cut_is_needed(ons: [Size], offs: [Size], cuts: [Int]) -> Bool {
+  cuts.size < 2 or every to in cuts[cuts.size - 1] + 1..=ons.size {
+    needs_cut(ons, offs, 0, cuts[cuts.size - 1], to)
+      and needs_cut(ons, offs, cuts[cuts.size - 2], cuts[cuts.size - 1], to)
+  }
+}
+
 // The extra offs before `turn`, and the extra ons after it. Any correction has to undo both.
 spec fn unavoidable(ons: [Size], offs: [Size], turn: Int) -> Int {
   if not 0 <= turn <= ons.size == offs.size { return 0 }
@@ -103,6 +118,91 @@ proof fn rest_after_run(ons: [Size], offs: [Size], size: Int) {
 proof fn join_balanced(ons: [Size], offs: [Size], more_ons: [Size], more_offs: [Size]) {
   require is_balanced(ons, offs) and is_balanced(more_ons, more_offs)
   claim is_balanced(ons + more_ons, offs + more_offs)
+}
+
+// Cuts
+
+proof fn run_needs_cut(ons: [Size], offs: [Size], start: Int, end: Int) {
+  require 0 <= start < end <= ons.size == offs.size
+  require ratios_fall_after(ons[start..], offs[start..], end - start, ons.size - start)
+  claim every to in end + 1..=ons.size { needs_cut(ons, offs, start, end, to) }
+
+  prove every to in end + 1..=ons.size { needs_cut(ons, offs, start, end, to) } by {
+    prove ons[start..][..to - start] == ons[start..to]
+    prove offs[start..][..to - start] == offs[start..to]
+  }
+}
+
+// Of three stretches in a row, if each has more offs per on than the next, then the first two
+// together have more than the third.
+proof fn ratios_chain(a_on: Int, a_off: Int, b_on: Int, b_off: Int, c_on: Int, c_off: Int) {
+  require a_on >= 0, a_off >= 0, b_on >= 0, b_off >= 0, c_on >= 0, c_off >= 0
+  require a_off * (a_on + b_on) > a_on * (a_off + b_off)
+  require b_off * (b_on + c_on) > b_on * (b_off + c_off)
+  claim (a_off + b_off) * (a_on + b_on + c_on) > (a_on + b_on) * (a_off + b_off + c_off)
+
+  prove a_off * b_on > a_on * b_off and b_off * c_on > b_on * c_off
+  prove a_off * b_on * c_on >= a_on * b_off * c_on
+  prove a_on * b_off * c_on >= a_on * b_on * c_off
+  prove a_off * c_on >= a_on * c_off
+}
+
+proof fn cuts_chain(ons: [Size], offs: [Size], start: Int, end: Int, to: Int) {
+  require needs_cut(ons, offs, 0, start, end) and needs_cut(ons, offs, start, end, to)
+  claim needs_cut(ons, offs, 0, end, to)
+
+  ratios_chain(
+    ons[..start].sum(),
+    offs[..start].sum(),
+    ons[start..end].sum(),
+    offs[start..end].sum(),
+    ons[end..to].sum(),
+    offs[end..to].sum(),
+  )
+}
+
+proof fn next_cut_is_needed(ons: [Size], offs: [Size], cuts: [Int], end: Int) {
+  require cuts.first() == 0 and last_cut_is_needed(ons, offs, cuts)
+
+  spec start = cuts[cuts.size - 1]
+
+  require start < end <= ons.size
+  require every to in end + 1..=ons.size { needs_cut(ons, offs, start, end, to) }
+
+  claim last_cut_is_needed(ons, offs, cuts + [end])
+
+  if cuts.size > 1 {
+    prove every to in end + 1..=ons.size { needs_cut(ons, offs, 0, end, to) } by {
+      cuts_chain(ons, offs, start, end, to)
+    }
+  }
+}
+
+proof fn add_run(
+  ons: [Size],
+  offs: [Size],
+  new_ons: [Size],
+  new_offs: [Size],
+  run_ons: [Size],
+  run_offs: [Size],
+  cuts: [Int],
+) {
+  spec start = new_ons.size
+  spec end = start + run_ons.size
+
+  require start < end <= ons.size and run_ons.size == run_offs.size
+  require is_scaled_in_runs(ons, offs, new_ons, new_offs, cuts)
+  require last_cut_is_needed(ons, offs, cuts)
+  require is_one_scaling(ons[start..end], offs[start..end], run_ons, run_offs)
+
+  claim is_scaled_in_runs(ons, offs, new_ons + run_ons, new_offs + run_offs, cuts + [end])
+
+  prove (new_ons + run_ons)[start..end] == run_ons and (new_offs + run_offs)[start..end] == run_offs
+  prove every run in 1..cuts.size {
+    (from, to) = (cuts[run - 1], cuts[run])
+    (new_ons + run_ons)[from..to] == new_ons[from..to]
+      and (new_offs + run_offs)[from..to] == new_offs[from..to]
+  }
 }
 
 // Distances
