@@ -51,6 +51,7 @@ pub type App {
   pub readonly notice: Text = "",
   pub is_showing_help: Bool = false,
 }
+  claim @route_index < @routes.size
 
 pub fn App.new(take routes: List<Route>, limits: Limits) -> App {
   require routes.size > 0
@@ -70,10 +71,14 @@ pub fn App.row(self) -> Size {
 }
 
 pub fn App.row_count(self) -> Size {
+  claim never panics
+
   if @zoom is :hours { @route().hours.size } else { @route().trips.size }
 }
 
 pub fn App.is_excluded(self, row: Size) -> Bool {
+  require row < @row_count()
+  claim never panics
   claim result == (@zoom is not :hours and @route().trips[row].needs_more_than(@limits.allowance))
 
   @zoom is not :hours and not @route().trips[row].is_usable(@limits.allowance)
@@ -115,6 +120,10 @@ pub fn App.cell(self, row: Size, stop: Size) -> Tally? {
 }
 
 pub fn App.act(edit self, action: Action) {
+  // Looking never changes the counts, and only the keys for it change the allowance.
+  claim identical(@routes, old @routes)
+  claim action is :allow(_) or @limits == old @limits
+
   @notice.clear()
   match action {
     // One trip's stops run down the screen, so the trips are to the left and right.
@@ -186,16 +195,62 @@ fn App.fullest_trip_in_hour(self) -> Size {
   }) else panic("an hour has a trip")
 }
 
+// The figures in one row, with 0 for an empty cell.
+fn App.loads_in(self, row: Size) -> List<Size> {
+  List.filled_by(@route().stops.size, stop => @cell(row, stop)?.load() else 0)
+}
+
 // Among hours this finds crowded averages. An excluded trip's loads can't be trusted, so it's never
 // called crowded.
-fn App.jump_to_crowded(edit self, direction: Direction) {
-  var targets = List<Place>()
-  for row in 0..@row_count() {
-    if @is_excluded(row) { continue }
-    loads: List<Size> = List.filled_by(@route().stops.size, stop => @cell(row, stop)?.load() else 0)
-    for stop in jumps.crowded_peaks(loads, @limits.crowded) { targets.push(Place { row, stop }) }
+fn App.crowded_places(self) -> List<Place> {
+  claim every at in 1..result.size { result[at - 1] < result[at] }
+  claim every place in result { place.row < @row_count() and not @is_excluded(place.row) }
+
+  claim every place in result {
+    if @loads_in(place.row) returns loads { jumps.is_peak(loads, @limits.crowded, place.stop) }
   }
 
+  claim every row in 0..@row_count() {
+    if not @is_excluded(row) and @loads_in(row) returns loads {
+      jumps.has_peaks(result, row, loads, @limits.crowded)
+    }
+  }
+
+  var places = List<Place>()
+  for row in 0..@row_count() {
+    // The rows are read from the top, so each new place comes after all that were found before.
+    invariant every place in places { place.row < row }
+    invariant every at in 1..places.size { places[at - 1] < places[at] }
+    invariant every done in 0..row {
+      if not @is_excluded(done) and @loads_in(done) returns loads {
+        jumps.has_peaks(places, done, loads, @limits.crowded)
+      }
+    }
+
+    if @is_excluded(row) { continue }
+    jumps.add_peaks(edit places, row, @loads_in(row), @limits.crowded)
+  }
+
+  places
+}
+
+fn App.excluded_places(self) -> List<Place> {
+  claim every at in 1..result.size { result[at - 1].row < result[at].row }
+  claim every place in result { @route().trips[place.row].needs_more_than(@limits.allowance) }
+  claim every row, one in @route().trips {
+    if one.needs_more_than(@limits.allowance) { result.any(place => place.row == row) }
+  }
+
+  var places = List<Place>()
+  for row, one in @route().trips {
+    if not one.is_usable(@limits.allowance) { places.push(Place { row, stop: @stop }) }
+  }
+
+  places
+}
+
+fn App.jump_to_crowded(edit self, direction: Direction) {
+  targets = @crowded_places()
   place = @choose(:crowded, targets, Place { row: @row(), stop: @stop }, direction) else return
   @select_row(place.row)
   @select_stop(place.stop)
@@ -204,11 +259,7 @@ fn App.jump_to_crowded(edit self, direction: Direction) {
 // Hours don't show single trips, so from there this zooms in, on a trip that the selected hour left
 // out if there is one.
 fn App.jump_to_excluded(edit self, direction: Direction) {
-  var targets = List<Place>()
-  for row, one in @route().trips {
-    if not one.is_usable(@limits.allowance) { targets.push(Place { row, stop: @stop }) }
-  }
-
+  targets = @excluded_places()
   if @zoom is :hours and targets.find_where(place => @hour().trips.has(place.row)) is some(found) {
     @announce(:excluded, found, targets.size)
     (@zoom, @trip_index) = (:trips, targets[found].row)
