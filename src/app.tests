@@ -1,4 +1,5 @@
 import ./helpers { app_of, small_app }
+import ./model
 import ./sample
 
 fn after(actions: [Action]) -> App {
@@ -113,6 +114,128 @@ test "in a whole month, the jumps reach every excluded and every crowded trip, a
 
   expect Set.of(tour(state, next_excluded, excluded.size).map(place => place.0)) == excluded
   expect Set.of(tour(state, next_crowded, 2 * crowded.size).map(place => place.0)) == crowded
+}
+
+fn peaks_in(rows: [model.Row], crowded: Int) -> List<(Size, Size)> {
+  var peaks = List<(Size, Size)>()
+  for at, row in rows {
+    for stop in 0..row.cells.size {
+      if row.has_peak_at(stop, crowded) { peaks.push((at, stop)) }
+    }
+  }
+
+  peaks
+}
+
+fn rows_of(route: model.Route, zoom: Zoom, allowance: Allowance) -> List<model.Row> {
+  if zoom is :hours { route.hour_rows(allowance) } else { route.trip_rows(allowance) }
+}
+
+test "in a whole month, c and C go round every crowded stretch in order, among trips or hours" {
+  text = sample.month()
+  zoom = each(Zoom.trips, Zoom.hours)
+  crowded = if zoom is :hours { 20 } else { 35 }
+  var state = app_of(text, crowded)
+  state.zoom = zoom
+  peaks = peaks_in(rows_of(model.routes_in(text)[0], zoom, 10), crowded)
+  expect peaks.size > 2
+
+  // Some trip has a second stretch.
+  if zoom is :trips { expect Set.of(peaks.map(peak => peak.0)).size < peaks.size }
+
+  expect tour(state, next_crowded, peaks.size + 1) == peaks + [peaks[0]]
+  expect tour(state, :jump(:crowded, :back), peaks.size + 1)
+    == peaks.reversed() + [peaks[peaks.size - 1]]
+}
+
+// Steps from cell to cell, as the landscape is read, until it's on a target. It gives up once it
+// has been all the way round.
+fn walk(
+  rows: [model.Row],
+  from: (Size, Size),
+  direction: Direction,
+  targets: [(Size, Size)],
+) -> (Size, Size)? {
+  width = rows[0].cells.size
+  for steps in 1..=rows.size * width {
+    at = (from.0 * width + from.1 + steps * direction.step).floor_mod(rows.size * width)
+    place = (Size(at / width), Size(at % width))
+    if targets.has(place) { return place }
+  }
+
+  none
+}
+
+fn excluded_in(rows: [model.Row], stop: Size) -> List<(Size, Size)> {
+  List.filled_by(rows.size, row => (Size(row), stop)).filter(place => rows[place.0].is_excluded)
+}
+
+fn expect_jump(take state: App, rows: [model.Row], target: Target, direction: Direction) {
+  zoom = state.zoom
+  from = (state.row(), state.stop)
+  targets = match target {
+    :crowded => peaks_in(rows, state.limits.crowded)
+    :excluded => excluded_in(rows, state.stop)
+  }
+
+  to = walk(rows, from, direction, targets) else from
+  state.act(:jump(target, direction))
+  expect (state.row(), state.stop) == to and state.zoom == zoom
+  expect state.notice
+    == if targets.find(to) is some(found) {
+      "{target.title} {found + 1} of {targets.size}"
+    } else {
+      Text(target.absence)
+    }
+}
+
+test "from any cell, a jump lands on the nearest target in its direction" (
+  seed: u64,
+  allowance: Allowance,
+) {
+  text = model.drawn_survey(seed)
+  var state = app_of(text, crowded: 40)
+  state.limits.allowance = allowance % 25
+  for route in model.routes_in(text) {
+    for zoom in Zoom.all {
+      rows = rows_of(route, zoom, state.limits.allowance)
+      state.zoom = zoom
+      for cell in 0..rows.size * route.sequences.size {
+        state.select_row(cell / route.sequences.size)
+        state.select_stop(cell % route.sequences.size)
+        for direction in Direction.all {
+          expect_jump(state, rows, :crowded, direction)
+          if zoom is not :hours { expect_jump(state, rows, :excluded, direction) }
+        }
+      }
+    }
+
+    state.act(:route(:forward))
+  }
+}
+
+test "from an hour, x and X open a trip that it left out, or else the nearest excluded one" (
+  seed: u64,
+  direction: Direction,
+) {
+  text = model.drawn_survey(seed)
+  route = model.routes_in(text)[0]
+  (trips, hours) = (route.trip_rows(10), route.hour_rows(10))
+  excluded = excluded_in(trips, 0)
+  for row, trip in trips {
+    var state = app_of(text)
+    for action in [Action.down(i32(row)), :zoom_out] { state.act(action) }
+    hour = hours[state.row()].trips
+    expect hour.has(trip.trips[0])
+
+    state.act(:jump(:excluded, direction))
+    left_out = excluded.first_where(place => hour.has(trips[place.0].trips[0]))
+    if (left_out else walk(trips, (row, 0), direction, excluded)) is some(place) {
+      expect state.zoom == :trips and state.row() == place.0
+    } else {
+      expect state.zoom == :hours
+    }
+  }
 }
 
 test "whatever she does, the cursor stays on the landscape" (actions: List<Action>) {
