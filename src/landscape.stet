@@ -26,9 +26,14 @@ pub fn draw(edit frame: Frame, state: App) {
 
     for stop in stops.first..stops.end {
       run = cell(state, bands, row, stop)
-      frame.put(column_of(stop, stops), y, run.text, run.style)
+      put_figure(edit frame, column_of(stop, stops), y, run.text, run.style)
     }
   }
+}
+
+// A figure that's cut off by the screen's edge has to say so, or 57 would read as 5.
+pub fn put_figure(edit frame: Frame, x: Int, y: Int, figure: Str, style: tui.Style) {
+  frame.put(x, y, tui.truncate(figure, max(frame.columns - x, 0)), style)
 }
 
 pub data Window { first: Size, end: Size }
@@ -81,10 +86,11 @@ fn draw_trip_label(edit frame: Frame, y: Int, state: App, row: Size) {
   frame.put(0, y, words.departure(departure), label_style(state, row, is_new_day))
 
   percent = "{trips[row].percent_changed()}%".pad_start(4)
+  x = frame.write_position().0
   if state.is_excluded(row) {
-    frame.append(" ✗{percent}", palette.warning)
+    put_figure(edit frame, x, y, " ✗{percent}", palette.warning)
   } else if trips[row].people_changed > 0 {
-    frame.append("  {percent}", palette.muted)
+    put_figure(edit frame, x, y, "  {percent}", palette.muted)
   }
 }
 
@@ -95,7 +101,8 @@ fn draw_hour_label(edit frame: Frame, y: Int, state: App, row: Size) {
 
   used = state.usable_count(hours[row])
   share = "{used}/{hours[row].trips.size}"
-  frame.put(
+  put_figure(
+    edit frame,
     label_width - 1 - share.size,
     y,
     share,

@@ -98,7 +98,8 @@ fn draw_stop(edit frame: Frame, y: Int, state: App, stop: Size, layout: Layout) 
 }
 
 fn add_figure(edit frame: Frame, figure: Int, layout: Layout, style: Style) {
-  frame.append("{figure}".pad_start(layout.figure_width), style)
+  (x, y) = frame.write_position()
+  landscape.put_figure(edit frame, x, y, "{figure}".pad_start(layout.figure_width), style)
 }
 
 // Solid for the people that the raw counts vouch for, and then shaded for those who were added, or

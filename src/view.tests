@@ -1,6 +1,8 @@
 // A Session runs the view with no terminal.
 import time
 import ./helpers { app_of, small_app }
+import ./model
+import ./sample
 
 fn render(edit session: ui.Session, edit state: App) -> tui.Frame {
   session.render((edit provider) => with ui.View = edit provider { show(edit state) })
@@ -138,6 +140,13 @@ test "a stop name that's cut off by the screen's edge says so" {
   expect lines_after("", (40, 16))[1].ends_with("┌Sch…")
 }
 
+test "so does a figure, so that it can't be read as a smaller one" {
+  expect lines_after("j+", (51, 12))[4] == " 1 Depot               60    0   60     57    0   …"
+  expect lines_after("j", (25, 12))[5] == "Mon  2 Mar 07:40    6%  …"
+  expect lines_after("j", (20, 12))[6] == "Mon  2 Mar 08:10 ✗ …"
+  expect lines_after("-", (20, 12))[4] == "Mon-Fri 07:00      …"
+}
+
 test "a cell with no gauge is colored across its whole width" {
   expect style_of(frame_after(""), 7, " 50  70 ")?.background == :numbered(160)
 }
@@ -190,4 +199,191 @@ test "the highest limit for crowding can be drawn at every zoom" {
   var state = app_of(text, Int.max_value()), session = ui.Session.new((80, 24))
   session.send_keys(each("c", "-c", "+c"))
   expect render(edit session, edit state).text().contains("Nothing here is crowded")
+}
+
+// The tests below compare the screen with what ./model works out from the file.
+
+// What the keys so far should have chosen.
+type Choices { route: Size = 0, allowance: Int = 10, shows_corrections: Bool = false }
+
+fn Choices.follow(edit self, key: Str, route_count: Size) {
+  match key {
+    "\t" => @route = (@route + 1) % route_count
+    "<" => @allowance = max(@allowance - 1, 0)
+    ">" => @allowance = min(@allowance + 1, 100)
+    "v" => @shows_corrections = not @shows_corrections
+    else => {}
+  }
+}
+
+fn styles_in(frame: tui.Frame, y: Size) -> List<tui.Style> {
+  frame.runs()[y].flat_map(run => List.filled(run.text.char_count(), run.style))
+}
+
+// The first of the rows that are shown, given that `selected` is the one with the cursor on it.
+fn top_row(frame: tui.Frame, selected: Size) -> Int {
+  cursor_line = frame.runs()[4..].find_where(runs => runs.first()?.style == palette.cursor)
+  selected - (cursor_line else panic("the cursor isn't on the screen"))
+}
+
+fn label_for(row: model.Row, is_hour: Bool, allowance: Int) -> Text {
+  trip = row.trips[0]
+  weekday = trip.date.weekday()
+  hour = (trip.seconds / 3600).zero_pad(2)
+  if is_hour {
+    used = row.trips.count(one => one.percent_changed() <= allowance)
+    days = ["Mon-Fri", "Sat    ", "Sun    "][max(weekday - 5, 0)]
+    return "{days} {hour}:00" + "{used}/{row.trips.size} ".pad_start(10)
+  }
+
+  day = "MonTueWedThuFriSatSun"[3 * weekday - 3..3 * weekday] + "{trip.date.day}".pad_start(3)
+  mark = if row.is_excluded { "✗" } else { " " }
+  percent = if trip.percent_changed() > 0 { "{trip.percent_changed()}%" } else { "" }
+  "{day} Mar {hour}:{(trip.seconds % 3600 / 60).zero_pad(2)} {mark}{percent.pad_start(4)} "
+}
+
+fn text_for(cell: model.Cell?, chosen: Choices) -> Text {
+  shown = cell else return "  · "
+  eighths = [1, 19, 32, 44, 57, 69, 82, 94].count(from => shown.percent >= from)
+  figure = if chosen.shows_corrections { shown.percent } else { shown.load }
+  "{"{figure}".pad_start(3)}{" ▁▂▃▄▅▆▇█".char_list()[eighths]}"
+}
+
+fn expect_landscape(frame: tui.Frame, state: App, rows: [model.Row], chosen: Choices) {
+  lines = frame.text().lines()
+  end = rows[0].cells.size
+  left = (lines[1]["Stops ".size..].cut('-').0.to_int() else panic("it has no first stop")) - 1
+  top = top_row(frame, state.row())
+  width = min(end, (frame.columns - 23) / 4)
+  expect lines[1].starts_with("Stops {left + 1}-{left + width} of {end}")
+  expect left <= state.stop < left + width
+
+  for down in 0..frame.rows - 8 {
+    if down >= rows.size {
+      expect lines[4 + down].is_blank()
+      continue
+    }
+
+    row = rows[top + down]
+    cells = row.cells[left..left + width]
+    label = label_for(row, state.zoom is :hours, chosen.allowance)
+    expect lines[4 + down].trim_end()
+      == (label + cells.map(cell => text_for(cell, chosen)).join("")).trim_end()
+
+    styles = styles_in(frame, 4 + down)
+    for across, cell in cells {
+      style = styles[23 + 4 * across + 2]
+      is_selected = top + down == state.row() and left + across == state.stop
+      is_colored = cell is not none and not is_selected
+      is_crowded = not row.is_excluded and (cell?.load else 0) >= state.limits.crowded
+      expect (style == palette.cursor) == is_selected
+      expect (style == palette.excluded) == (is_colored and row.is_excluded)
+      expect (style.background == :numbered(160))
+        == (is_colored and is_crowded and not chosen.shows_corrections)
+    }
+  }
+}
+
+fn expect_sheet(frame: tui.Frame, state: App, route: model.Route) {
+  lines = frame.text().lines()
+  trip = route.trips[state.row()]
+  totals = [
+    trip.visits.sum(visit => visit.on),
+    trip.visits.sum(visit => visit.off),
+    trip.visits.sum(visit => visit.new_on),
+    trip.visits.sum(visit => visit.new_off),
+  ]
+
+  expect lines[3].words().filter_map(word => word.to_int()) == totals.map(total => Int(total))
+  top = top_row(frame, state.stop)
+  for down in 0..min(frame.rows - 8, route.sequences.size) {
+    sequence = route.sequences[top + down]
+    expect lines[4 + down].words().first() == "{sequence}"
+
+    figures = lines[4 + down][20..]
+    visit = trip.visits.first_where(one => one.sequence == sequence) else {
+      expect figures.trim() == "not served"
+      continue
+    }
+
+    (load, raw) = trip.loads_after(sequence)
+    counted = [Int(visit.on), visit.off, raw].map(figure => "{figure}".pad_start(5))
+    corrected = [Int(visit.new_on), visit.new_off, load].map(figure => "{figure}".pad_start(5))
+    expected = "{counted.join("")}  {corrected.join("")}"
+    expect figures.starts_with(tui.truncate(expected, frame.columns - 20))
+  }
+}
+
+fn expect_caption(lines: [Str], state: App, row: model.Row) {
+  (leg, verdict) = (lines[lines.size - 4], lines[lines.size - 3])
+  expect verdict.contains("excluded") == row.is_excluded
+
+  cell = row.cells[state.stop] else {
+    expect not leg.contains("aboard")
+    return
+  }
+
+  share = if cell.percent == 0 { "as counted" } else { "{cell.percent}% rests on corrections" }
+  source = if state.zoom is :hours {
+    " over {cell.trips.with_noun("trip", "trips")}"
+  } else {
+    ", raw {row.trips[0].loads_after(state.route().stops[state.stop].sequence).1}"
+  }
+
+  expect leg.starts_with("{cell.load} aboard{source}, {share}: ")
+}
+
+// Types each key in turn, and checks all the figures, marks and red cells that it leads to.
+fn expect_true_screens(text: Str, crowded: app.CrowdedLoad, typed: Str, size: (Int, Int)) {
+  routes = model.routes_in(text)
+  var state = app_of(text, crowded), session = ui.Session.new(size), chosen = Choices {}
+  for at in 0..typed.size {
+    session.send_keys(typed[at..at + 1])
+    chosen.follow(typed[at..at + 1], routes.size)
+    frame = render(edit session, edit state)
+
+    route = routes[chosen.route]
+    trips = route.trip_rows(chosen.allowance)
+    rows = if state.zoom is :hours { route.hour_rows(chosen.allowance) } else { trips }
+    screen = frame.text()
+    expect screen.lines()[0].trim_end()
+      == "Route {route.name} ({chosen.route + 1}/{routes.size})  "
+        + "{trips.size.with_noun("trip", "trips")}, {trips.count(row => row.is_excluded)} excluded"
+        + " (over {chosen.allowance}%)"
+
+    expect_caption(screen.lines(), state, rows[state.row()])
+    if state.zoom is :one_trip {
+      expect_sheet(frame, state, route)
+    } else {
+      expect_landscape(frame, state, rows, chosen)
+    }
+  }
+}
+
+type Presses = List<u8> where it.size <= 20
+
+test "after any keys, the screen agrees with the counts in the file" (seed: u64, presses: Presses) {
+  var typed = Text()
+  for press in presses { typed.push("hjklgG[]\t+-cCxXv<>"[press % 18]) }
+
+  // Whatever was drawn, it ends by visiting each zoom. The small screen has to pan both ways.
+  for size in [(80, 24), (51, 12)] {
+    expect_true_screens(model.drawn_survey(seed), 40, typed + "--l<+jv+j", size)
+  }
+}
+
+test "the sample month's screens agree with its counts" {
+  expect_true_screens(sample.month(), 50, "c]x+X--cv<G\tv+C", (100, 60))
+}
+
+test "going down the landscape shows every trip, whatever is excluded" (seed: u64) {
+  text = model.drawn_survey(seed)
+  trips = model.routes_in(text)[0].trip_rows(10)
+  var state = app_of(text), session = ui.Session.new((80, 10))
+  for at, trip in trips {
+    screen = render(edit session, edit state).text()
+    expect screen.contains("Trip {at + 1} of {trips.size}")
+    expect screen.contains(label_for(trip, false, 10))
+    session.send_keys("j")
+  }
 }
