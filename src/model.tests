@@ -82,12 +82,13 @@ fn percent(part: Int, whole: Int) -> Int {
   100
 }
 
-pub fn Trip.percent_changed(self) -> Int {
-  percent(
-    @visits.sum(visit => (visit.new_on - visit.on).abs() + (visit.new_off - visit.off).abs()),
-    @visits.sum(visit => visit.on + visit.off),
-  )
+pub fn Trip.people_counted(self) -> Int { @visits.sum(visit => visit.on + visit.off) }
+
+pub fn Trip.people_changed(self) -> Int {
+  @visits.sum(visit => (visit.new_on - visit.on).abs() + (visit.new_off - visit.off).abs())
 }
+
+pub fn Trip.percent_changed(self) -> Int { percent(@people_changed(), @people_counted()) }
 
 // The corrected load and the raw one, after all the stops up to this one.
 pub fn Trip.loads_after(self, sequence: Int) -> (Int, Int) {

@@ -147,6 +147,18 @@ test "so does a figure, so that it can't be read as a smaller one" {
   expect lines_after("-", (20, 12))[4] == "Mon-Fri 07:00      …"
 }
 
+test "a load of 1,000 doesn't spill into the next cell, and the caption has its figure" {
+  text = """
+    route,date,departure,sequence,stop,on,off
+    7,2026-03-02,8:00,1,A,1000,0
+    7,2026-03-02,8:00,2,B,0,1
+    7,2026-03-02,8:00,3,C,0,999
+    """
+  var state = app_of(text), session = ui.Session.new((80, 24))
+  screen = render(edit session, edit state).text()
+  expect screen.contains("1k+ 999   ·") and screen.contains("1000 aboard")
+}
+
 test "a cell with no gauge is colored across its whole width" {
   expect style_of(frame_after(""), 7, " 50  70 ")?.background == :numbered(160)
 }
@@ -249,6 +261,15 @@ fn text_for(cell: model.Cell?, chosen: Choices) -> Text {
   "{"{figure}".pad_start(3)}{" ▁▂▃▄▅▆▇█".char_list()[eighths]}"
 }
 
+// Loads have five even steps, and are red only from the limit for crowding.
+fn color_for_load(load: Int, crowded: Int) -> tui.Color {
+  :numbered([u8(17), 24, 30, 71, 185, 160][min(5 * load / crowded, 5)])
+}
+
+fn color_for_percent(percent: Int) -> tui.Color {
+  :numbered([u8(234), 53, 90, 127, 170, 219][[1, 5, 10, 25, 50].count(from => percent >= from)])
+}
+
 fn expect_landscape(frame: tui.Frame, state: App, rows: [model.Row], chosen: Choices) {
   lines = frame.text().lines()
   end = rows[0].cells.size
@@ -257,6 +278,12 @@ fn expect_landscape(frame: tui.Frame, state: App, rows: [model.Row], chosen: Cho
   width = min(end, (frame.columns - 23) / 4)
   expect lines[1].starts_with("Stops {left + 1}-{left + width} of {end}")
   expect left <= state.stop < left + width
+  for stop in left..left + width {
+    heading = lines[1 + stop % 3].char_list()[23 + 4 * (stop - left)..]
+    room = min(frame.columns - 23 - 4 * (stop - left), 12)
+    name = tui.truncate("┌{state.route().stops[stop].name}", room)
+    expect heading.first_items(name.char_count()) == name.char_list()
+  }
 
   for down in 0..frame.rows - 8 {
     if down >= rows.size {
@@ -280,11 +307,19 @@ fn expect_landscape(frame: tui.Frame, state: App, rows: [model.Row], chosen: Cho
       expect (style == palette.excluded) == (is_colored and row.is_excluded)
       expect (style.background == :numbered(160))
         == (is_colored and is_crowded and not chosen.shows_corrections)
+      if cell is some(shown) and is_colored and not row.is_excluded {
+        expect style.background
+          == if chosen.shows_corrections {
+            color_for_percent(shown.percent)
+          } else {
+            color_for_load(shown.load, state.limits.crowded)
+          }
+      }
     }
   }
 }
 
-fn expect_sheet(frame: tui.Frame, state: App, route: model.Route) {
+fn expect_sheet(frame: tui.Frame, state: App, route: model.Route, is_excluded: Bool) {
   lines = frame.text().lines()
   trip = route.trips[state.row()]
   totals = [
@@ -311,12 +346,47 @@ fn expect_sheet(frame: tui.Frame, state: App, route: model.Route) {
     corrected = [Int(visit.new_on), visit.new_off, load].map(figure => "{figure}".pad_start(5))
     expected = "{counted.join("")}  {corrected.join("")}"
     expect figures.starts_with(tui.truncate(expected, frame.columns - 20))
+
+    styles = styles_in(frame, 4 + down)
+    expect (styles[34] == palette.warning) == (raw < 0)
+    for at in 0..3 {
+      expect (styles[38 + 5 * at] == palette.changed) == (corrected[at] != counted[at])
+    }
+
+    // The bar begins in this column, if there's room for one.
+    if frame.columns > 54 and max(load, raw) > 0 {
+      color = color_for_load(load, state.limits.crowded)
+      expect styles[54].color == if is_excluded { palette.excluded.color } else { color }
+    }
   }
 }
 
-fn expect_caption(lines: [Str], state: App, row: model.Row) {
-  (leg, verdict) = (lines[lines.size - 4], lines[lines.size - 3])
-  expect verdict.contains("excluded") == row.is_excluded
+fn verdict_for(row: model.Row, is_hour: Bool, allowance: Int) -> Text {
+  if is_hour {
+    left_out = row.trips.count(trip => trip.percent_changed() > allowance)
+    used = (row.trips.size - left_out).with_noun("trip", "trips")
+    return "averages {used}, and leaves out {left_out}"
+  }
+
+  trip = row.trips[0]
+  if trip.people_changed() == 0 { return "consistent, and left alone" }
+  size =
+    "{trip.people_changed()} of {trip.people_counted()} ons and offs ({trip.percent_changed()}%)"
+  if row.is_excluded {
+    "excluded, as it needs {size} changed"
+  } else {
+    "balanced by changing {size}"
+  }
+}
+
+fn expect_caption(frame: tui.Frame, state: App, row: model.Row, chosen: Choices) {
+  screen = frame.text()
+  (leg, verdict) = (screen.lines()[frame.rows - 4], screen.lines()[frame.rows - 3].trim_end())
+  name = verdict.cut_text(": ").0
+  expect verdict == tui.truncate(
+    "{name}: {verdict_for(row, state.zoom is :hours, chosen.allowance)}",
+    frame.columns,
+  )
 
   cell = row.cells[state.stop] else {
     expect not leg.contains("aboard")
@@ -351,9 +421,9 @@ fn expect_true_screens(text: Str, crowded: app.CrowdedLoad, typed: Str, size: (I
         + "{trips.size.with_noun("trip", "trips")}, {trips.count(row => row.is_excluded)} excluded"
         + " (over {chosen.allowance}%)"
 
-    expect_caption(screen.lines(), state, rows[state.row()])
+    expect_caption(frame, state, rows[state.row()], chosen)
     if state.zoom is :one_trip {
-      expect_sheet(frame, state, route)
+      expect_sheet(frame, state, route, rows[state.row()].is_excluded)
     } else {
       expect_landscape(frame, state, rows, chosen)
     }
