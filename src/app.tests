@@ -44,6 +44,13 @@ test "another hour opens at its fullest usable trip, or an excluded one if that'
   expect after([:zoom_out, :down(2), :zoom_in]).row() == 5
 }
 
+test "which trip is an hour's fullest usable one depends on the allowance in force" {
+  var state = after([:down(5), :zoom_out, :down(-1)])
+  state.limits.allowance = 34
+  state.act(:zoom_in)
+  expect state.row() == 2
+}
+
 test "among hours, the next day is the next kind of day, and another route keeps the hour" {
   expect after([:zoom_out, :day(:forward)]).hour().days == :saturdays
   expect after([:zoom_out, :day(:forward), :day(:back)]).hour().hour == 8

@@ -64,6 +64,35 @@ test "--allow sets the allowed correction" {
   expect main() == 0 and last_screen().contains("1 trip, 0 excluded")
 }
 
+test "10% is allowed and 50 is crowded, unless the options say otherwise" {
+  run_as_written()
+  Stdin.after(1s, "q")
+  expect main() == 0
+  expect last_screen().contains("(over 10%)") and last_screen().contains(" 40+  50+  aboard")
+}
+
+test "--crowded sets the load that the jump looks for" {
+  run_as_written()
+  limit = each("10", "11")
+  Env.arguments = ["--allow", "20", "--crowded", limit, "march.csv"]
+  Stdin.after(1s, "c")
+  Stdin.after(2s, "q")
+  expect main() == 0
+
+  // 12 on and 8 off meet at 10.
+  notice = if limit == "10" { "Crowded stretch 1 of 1" } else { "Nothing here is crowded" }
+  expect last_screen().contains(notice)
+}
+
+test "every file's trips are shown" {
+  run_as_written()
+  Env.arguments = ["march.csv", "april.csv"]
+  Fs.files["april.csv"] = copy counts.replace("2026-03", "2026-04").bytes
+  Stdin.after(1s, "q")
+  expect main() == 0
+  expect last_screen().contains("Mon  2 Mar 08:00") and last_screen().contains("Thu  2 Apr 08:00")
+}
+
 test "--sample prints counts" {
   run_as_written()
   Env.arguments = ["--sample"]

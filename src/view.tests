@@ -178,6 +178,30 @@ test "Tab and Shift-Tab change the route" {
   expect lines_after("\t\x1b[Z")[0].starts_with("Route 7")
 }
 
+test "each key does what the help says" {
+  for (typed, trip, leg) in [
+    ("jjk", 2, "Depot → Mill"),
+    ("\x1b[B\x1b[B\x1b[A", 2, "Depot → Mill"),
+    ("llh", 1, "Mill → Market"),
+    ("\x1b[C\x1b[C\x1b[D", 1, "Mill → Market"),
+    ("\x1b[F", 1, "route: Quay"),
+    ("ll\x1b[H", 1, "Depot → Mill"),
+    ("Gg", 1, "Depot → Mill"),
+    ("G\x1b[5~", 1, "Depot → Mill"),
+    ("]", 4, "Depot → Mill"),
+    ("G[", 5, "Depot → Mill"),
+    ("c", 2, "Depot → Mill"),
+    ("C", 4, "Mill → Market"),
+    ("x", 3, "Depot → Mill"),
+    ("X", 6, "Depot → Mill"),
+  ] {
+    lines = lines_after(typed)
+    expect lines[2].starts_with("Trip {trip} of 6") and lines[12].ends_with(leg)
+  }
+
+  expect lines_after("\r") == lines_after("+") and lines_after("\x1b") == lines_after("-")
+}
+
 const all_keys = "hjklgG[]\t +-cCxXv<>?"
 
 test "any keys can be typed on a screen of any size" (choices: List<u8>, columns: u8, rows: u8) {
