@@ -55,6 +55,8 @@ pub type App {
 
 pub fn App.new(take routes: List<Route>, limits: Limits) -> App {
   require routes.size > 0
+  claim result.limits == limits and result.routes.size == (old routes).size
+  claim every at, kept in result.routes { identical(kept.value, (old routes)[at]) }
 
   var shared_routes = List<Frozen<Route>>()
   for one in take routes { shared_routes.push(Frozen.of(one)) }

@@ -97,6 +97,13 @@ fn RouteRows.add(edit self, departure: Departure, sequence: Int, stop: Str, on: 
     @visit(departure, sequence) is some(kept) and kept.on == on and kept.off == off
   }
 
+  // It's only refused for a second name, a second row or too many people.
+  claim if fails {
+    ((old @stops).get(sequence) is some(name) and name != stop)
+      or (old self).visit(departure, sequence) is not none
+      or ((old @trips).get(departure)?.people else 0) + on + off > max_people
+  }
+
   // No row takes the place of an earlier one, or brings in any but itself.
   claim if succeeds { (old self).visit(departure, sequence) is none }
   claim every other: Departure, at: Int {
@@ -157,6 +164,10 @@ spec fn has_visits(one: Trip, stops: [Stop], visits: Map<Int, Visit>) -> Bool {
   }
 }
 
+spec fn is_in_sequence(stops: [Stop]) -> Bool {
+  every at in 1..stops.size { stops[at - 1].sequence <= stops[at].sequence }
+}
+
 // The route has a trip for each departure that was counted, as it was written, and no others.
 spec fn has_trips(built: Route, rows: RouteRows) -> Bool {
   built.trips.size == rows.trips.size and every departure, trip_rows in rows.trips {
@@ -173,11 +184,13 @@ pub fn Survey.into_routes(take self) -> List<Route> {
     result[at].name == entry.key and has_trips(result[at], entry.value)
   }
 
+  claim every built in result { is_in_sequence(built.stops) }
+
   @routes.map((name, rows) => build_route(name, rows))
 }
 
 fn build_route(name: Str, rows: RouteRows) -> Route {
-  claim result.name == name and has_trips(result, rows)
+  claim result.name == name and is_in_sequence(result.stops) and has_trips(result, rows)
 
   var stops = rows.stops.map((sequence, stop_name) => Stop { sequence, name: stop_name })
   stops.sort_by(stop => stop.sequence)
@@ -186,7 +199,7 @@ fn build_route(name: Str, rows: RouteRows) -> Route {
 }
 
 fn build_trip(departure: Departure, rows: TripRows, stops: [Stop]) -> Trip {
-  proved require every at in 1..stops.size { stops[at - 1].sequence <= stops[at].sequence }
+  proved require is_in_sequence(stops)
   proved require every sequence, _ in rows.visits { stops.any(stop => stop.sequence == sequence) }
   claim result.departure == departure and has_visits(result, stops, rows.visits)
 
