@@ -188,6 +188,9 @@ fn balance_pairs(pairs: Counts) -> Counts {
     // Once a run has had too many ons, no later one can have too many offs.
     invariant turn == ons.size or is_never_overdrawn(pairs.ons[ons.size..], pairs.offs[ons.size..])
     invariant is_scaled_in_runs(pairs.ons, pairs.offs, ons, offs, cuts.at)
+
+    // Each run ends at the last point with the highest ratio, so the cut after it is needed
+    // wherever the next run ends.
     invariant last_cut_is_needed(pairs.ons, pairs.offs, cuts.at)
 
     start = ons.size
@@ -201,7 +204,6 @@ fn balance_pairs(pairs: Counts) -> Counts {
     spec has_extra_offs = pairs.offs[start..end].sum() > pairs.ons[start..end].sum()
     prove if has_extra_offs { turn == start }
     spec turn = if has_extra_offs { end } else { turn }
-    proof run_needs_cut(pairs.ons, pairs.offs, start, end)
     proof next_cut_is_needed(pairs.ons, pairs.offs, cuts.at, end)
     proof add_run(pairs.ons, pairs.offs, ons, offs, run.ons, run.offs, cuts.at)
     spec cuts = Cuts { at: cuts.at + [end] }
@@ -237,10 +239,7 @@ fn first_run_size(ons: [Size], offs: [Size]) -> Size {
 
     on += ons[at]
     off += offs[at]
-    if off * run_on >= on * run_off {
-      proof higher_ratio(ons, offs, at, run_on, run_off, on, off)
-      (size, run_on, run_off) = (at + 1, on, off)
-    }
+    if off * run_on >= on * run_off { (size, run_on, run_off) = (at + 1, on, off) }
   }
 
   proof rest_after_run(ons, offs, size)

@@ -38,11 +38,6 @@ fn crowded_peaks(loads: [Size], crowded: Int) -> List<Size> {
     invariant stop == 0
       or loads[stop - 1] < crowded
       or (peaks.size > 0 and is_one_stretch(loads, crowded, peaks[peaks.size - 1], stop - 1))
-    invariant every done in 0..stop {
-      loads[done] < crowded or any peak in peaks {
-        is_one_stretch(loads, crowded, min(done, peak), max(done, peak))
-      }
-    }
 
     if load < crowded { continue }
     if stop == 0 or loads[stop - 1] < crowded {

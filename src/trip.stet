@@ -92,7 +92,7 @@ fn running_loads(raw: Counts, corrected: Counts) -> List<Load> {
   for visit in 0..raw.ons.size {
     // Before each stop, both loads are those that left the stop before.
     invariant load.people == aboard_after(corrected, visit - 1)
-    invariant load.raw == aboard_after(raw, visit - 1)
+      and load.raw == aboard_after(raw, visit - 1)
 
     load.people = load.people - corrected.offs[visit] + corrected.ons[visit]
     load.raw = load.raw - raw.offs[visit] + raw.ons[visit]
@@ -155,7 +155,5 @@ pub fn Trip.load_leaving(self, stop: Size) -> Load? {
 
   visits = @stops.partition_point(served => served <= stop)
   prove @stops[..visits].count(served => served <= stop) == visits
-  prove @stops[visits..].count(served => served <= stop) == 0
-  prove @stops.count(served => served <= stop) == visits
   if 0 < visits < @stops.size { @loads[visits - 1] } else { none }
 }

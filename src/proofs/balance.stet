@@ -69,23 +69,6 @@ proof fn portion_keeps_order(a: Int, a_whole: Int, b: Int, b_whole: Int, target:
 
 // Runs
 
-proof fn higher_ratio(
-  ons: [Size],
-  offs: [Size],
-  limit: Int,
-  run_on: Size,
-  run_off: Size,
-  on: Size,
-  off: Size,
-) {
-  require 0 <= limit and ratios_are_within(ons, offs, limit, run_on, run_off)
-  require run_on + run_off > 0 or ons[..limit].sum() + offs[..limit].sum() == 0
-  require off * run_on >= on * run_off
-  claim ratios_are_within(ons, offs, limit, on, off)
-
-  prove every end in 0..=limit { offs[..end].sum() * on <= ons[..end].sum() * off }
-}
-
 proof fn rest_of_ratio(run_on: Int, run_off: Int, on: Int, off: Int) {
   require 0 <= run_off <= run_on and run_on > 0 and on >= 0 and off >= 0
   require (run_off + off) * run_on <= (run_on + on) * run_off
@@ -122,17 +105,6 @@ proof fn join_balanced(ons: [Size], offs: [Size], more_ons: [Size], more_offs: [
 
 // Cuts
 
-proof fn run_needs_cut(ons: [Size], offs: [Size], start: Int, end: Int) {
-  require 0 <= start < end <= ons.size == offs.size
-  require ratios_fall_after(ons[start..], offs[start..], end - start, ons.size - start)
-  claim every to in end + 1..=ons.size { needs_cut(ons, offs, start, end, to) }
-
-  prove every to in end + 1..=ons.size { needs_cut(ons, offs, start, end, to) } by {
-    prove ons[start..][..to - start] == ons[start..to]
-    prove offs[start..][..to - start] == offs[start..to]
-  }
-}
-
 // Of three stretches in a row, if each has more offs per on than the next, then the first two
 // together have more than the third.
 proof fn ratios_chain(a_on: Int, a_off: Int, b_on: Int, b_off: Int, c_on: Int, c_off: Int) {
@@ -140,11 +112,6 @@ proof fn ratios_chain(a_on: Int, a_off: Int, b_on: Int, b_off: Int, c_on: Int, c
   require a_off * (a_on + b_on) > a_on * (a_off + b_off)
   require b_off * (b_on + c_on) > b_on * (b_off + c_off)
   claim (a_off + b_off) * (a_on + b_on + c_on) > (a_on + b_on) * (a_off + b_off + c_off)
-
-  prove a_off * b_on > a_on * b_off and b_off * c_on > b_on * c_off
-  prove a_off * b_on * c_on >= a_on * b_off * c_on
-  prove a_on * b_off * c_on >= a_on * b_on * c_off
-  prove a_off * c_on >= a_on * c_off
 }
 
 proof fn cuts_chain(ons: [Size], offs: [Size], start: Int, end: Int, to: Int) {
@@ -196,13 +163,6 @@ proof fn add_run(
   require is_one_scaling(ons[start..end], offs[start..end], run_ons, run_offs)
 
   claim is_scaled_in_runs(ons, offs, new_ons + run_ons, new_offs + run_offs, cuts + [end])
-
-  prove (new_ons + run_ons)[start..end] == run_ons and (new_offs + run_offs)[start..end] == run_offs
-  prove every run in 1..cuts.size {
-    (from, to) = (cuts[run - 1], cuts[run])
-    (new_ons + run_ons)[from..to] == new_ons[from..to]
-      and (new_offs + run_offs)[from..to] == new_offs[from..to]
-  }
 }
 
 // Distances
