@@ -15,7 +15,8 @@
    off.
 2. A trip that's already consistent is left alone.
 3. Corrections are proportional, and no larger than the trip needs, so no trip is excluded that a
-   smaller correction could have saved.
+   smaller correction could have saved. A trip is cut into parts only where one scaling would leave
+   a negative load.
 4. A trip that needs more than the allowed correction is in no average, and every other trip is.
 5. Every trip that was loaded stays visible, with its raw counts as the surveyor wrote them.
 6. The jump keys reach every crowded stretch and every excluded trip of a route, and nothing else.
@@ -23,12 +24,15 @@
 ## Other rules
 - The part of a load that rests on corrections is its difference from the load that the raw counts
   give, as a share of the corrected load, up to 100%. In an average, those differences don't cancel.
-- Percentages round up, so 0% means untouched. Average loads round to the nearest person, and it's
-  the rounded figure that's colored and called crowded.
+- Whether one scaling would leave a negative load is judged before rounding to whole people.
+- Percentages round up, so 0% means untouched. Average loads round to the nearest person, with a
+  half going up, and it's the rounded figure that's colored and called crowded.
 - An excluded trip shows the loads that it would have if it were corrected. It's never crowded.
-- A crowded stretch is one or more crowded legs in a row, and the jump lands on its fullest leg.
-  Among hours, it's the average that has to be crowded. Jumps stay on the route, and wrap around.
-- From hours, `x` zooms in on a trip that the hour left out, or else on the next excluded trip.
+- A crowded stretch is one or more crowded legs in a row, and the jump lands on its fullest leg, or
+  the first of them in a tie. Among hours, it's the average that has to be crowded. Jumps stay on
+  the route, and wrap around.
+- From hours, `x` and `X` zoom in on the first trip that the hour left out. If it left out none,
+  they go to the next or previous excluded trip, counting from the trip that was last selected.
 - Zooming in from an hour returns to the last trip if it's in that hour, and otherwise opens the
   hour's fullest usable trip at the cursor.
 - In one trip's figures, up and down move along the stops, and left and right change the trip.
@@ -40,3 +44,6 @@
   count, a second row for one stop of a trip, and two names for one sequence number of a route.
 - A trip's ons and offs can add up to at most a billion, which keeps the arithmetic exact. The grid
   shows a load of 1,000 or more as `1k+`, and the caption has the figure.
+- A load, count or percentage that's cut off by the screen's edge ends in `…`.
+- A route is known by its name and its direction, joined by a space. So route `7 out` with no
+  direction is the same as route `7` in the direction `out`.

@@ -62,17 +62,57 @@ each part is scaled by itself.
 
 ## What's proved, and what's only tested
 
-Proved, for any counts:
+### Proved, for any counts
+
+Balancing a trip:
 - Corrected counts are whole people, the load never goes negative, and everyone who boards gets off.
 - A trip that's already consistent is left alone, and a count of 0 stays 0.
 - No smaller correction would make the trip consistent. A trip is excluded exactly when that least
-  correction is over the allowance.
-- The load after each stop is the corrected ons so far, less the corrected offs.
-- An average takes in each usable trip of those that it's given that runs on the leg, and no
-  excluded one. Grouping the trips into hours, and matching a trip's stops to the route's legs, are
-  only tested.
-- Scaling a list of counts leaves each less than one person from its exact share. That a whole
-  trip's ons and offs move by the same percentage is only tested.
+  correction is over the allowance, so none is excluded at 100%.
+- Corrections are proportional. In each part of a trip, the ons and the offs move by the same
+  percentage to one total, to the nearest person. Each count ends up less than one person from its
+  exact share of that total.
+- A trip is cut only where scaling it as one would leave a negative load, before rounding. Scaling
+  just the two parts beside the cut as one would leave one there too.
 
-Reading the files, the cursor, the jumps and all that's drawn are only tested. Overflow and indexes
-are checked at run time. Five million rows load in under 2 seconds, and take about 700 MB.
+Keeping the counts:
+- A row that's added to a route is kept, and replaces no other. Once its cells have been read, it's
+  only refused for a second name for its stop, a second row for that stop of its trip, or a trip of
+  more than a billion.
+- Each route has every trip that was added to it and no others, in order of departure, with each
+  raw count at its own stop. No key changes a route.
+- Reading the CSV's cells, picking the route that a row belongs to, and the stops' names are only
+  tested.
+
+The figures for a cell:
+- A trip has a load from its first stop until its last, even past a stop that it skips. That load is
+  the corrected ons so far, less the corrected offs.
+- Each trip is in the one hour in which it began, among weekdays, Saturdays or Sundays. An hour's
+  cell adds up all of that hour's usable trips that run on the leg, and no others, under the
+  allowance in force. It's empty only if there are none. The average is to the nearest person.
+- The share that rests on corrections is the difference from the raw load, as a percentage of the
+  corrected load, rounded up and at most 100. In an average, those differences don't cancel.
+
+The jumps:
+- `x` and `X` choose from a list of all the route's excluded trips and no others.
+- `c` and `C` choose from a list of the fullest leg of every crowded stretch, with none in an
+  excluded trip. Gathering a row's loads for that list is only tested.
+- The next place in such a list is the nearest one in that direction, going round at the end.
+  Passing in the cursor, moving it there, and what `x` picks from an hour are only tested.
+
+The proofs assume nothing of their own. They cover the calls that return, and not those that panic.
+
+### Only tested
+
+The keys, the options, the cursor and all that's drawn. A plain model, in src/model.tests, works out
+from a file's text what the screen should show, and shares only the balancing with the program. On
+made-up surveys and on the sample, the tests compare it with the figures, bars beside them, colors,
+✗ marks and captions after each key, and with where the jumps land. The lengths of the bars in one
+trip's figures have only a few examples.
+
+### Checked at run time
+
+Overflow, indexes, and that a trip's stops are in rising order. A failure there is a panic, and not
+a wrong figure.
+
+Five million rows load in about 2 seconds, and take about 700 MB.
