@@ -100,7 +100,8 @@ The jumps:
 - The next place in such a list is the nearest one in that direction, going round at the end.
   Passing in the cursor, moving it there, and what `x` picks from an hour are only tested.
 
-The proofs assume nothing of their own. They cover the calls that return, and not those that panic.
+The proofs rely on the claims of Stet's standard library. They cover the calls that return, and not
+those that panic or run out of memory.
 
 ### Only tested
 
