@@ -38,6 +38,17 @@ test "directions are separate routes, and a trip label separates buses that leav
   expect routes.map(one => (one.name, one.trips.size)) == [("7 out", 2), ("7 back", 1)]
 }
 
+test "a route isn't mixed with a direction of another that reads the same" {
+  routes = routes_in([
+    """
+      route,direction,date,departure,sequence,stop,on,off
+      7 North,,2026-03-02,08:00,1,Depot,0,0
+      7,North,2026-03-02,08:30,1,Depot,0,0
+      """,
+  ])
+  expect routes.map(one => one.trips.size) == [1, 1]
+}
+
 test "a trip can be spread over files, and a loop can visit a stop twice" {
   routes = routes_in([
     header + "7,2026-03-02,08:00,1,Depot,2,0",
