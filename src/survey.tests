@@ -49,6 +49,25 @@ test "a route isn't mixed with a direction of another that reads the same" {
   expect routes.map(one => one.trips.size) == [1, 1]
 }
 
+// With so few characters, any way of joining a route to its direction is likely to be ambiguous.
+test "two rows share a route exactly when their routes and their directions match" (mark: Char) {
+  names: List<Text> = ["7", "77", "7 7", "7{mark}7", "7 {mark} 7"]
+  var text = "route,direction,trip,date,departure,sequence,stop,on,off\n"
+  var expected = Map<(Text, Text), List<Text>>(), bus = 0
+  for name in names + names {
+    for direction in names + [""] {
+      bus += 1
+      label = bus.zero_pad(2)
+      cells = [name, direction].map(cell => `"` + cell.replace(`"`, `""`) + `"`)
+      text.add("{cells.join(",")},{label},2026-03-02,08:00,1,Depot,0,0\n")
+      expected.get_or_insert((name, direction), []).push(label)
+    }
+  }
+
+  expect routes_in([text]).map(one => one.trips.map(run => run.departure.label))
+    == expected.values()
+}
+
 test "a trip can be spread over files, and a loop can visit a stop twice" {
   routes = routes_in([
     header + "7,2026-03-02,08:00,1,Depot,2,0",
