@@ -40,7 +40,14 @@ pub fn BadRow.message(self) -> LogLine {
 }
 
 // The rows that have been read so far, from any number of files.
-pub type Survey { routes: Map<Text, RouteRows> }
+pub type Survey { routes: Map<RouteKey, RouteRows> }
+
+// `direction` is empty if the file doesn't give one.
+type RouteKey { route: Text, direction: Text }
+
+fn RouteKey.name(self) -> Text {
+  if @direction.is_empty() { @route } else { "{@route} {@direction}" }
+}
 
 // Stops and visits are keyed by their sequence numbers.
 type RouteRows { stops: Map<Int, Text> = Map(), trips: Map<Departure, TripRows> = Map() }
@@ -76,7 +83,7 @@ pub fn Survey.add_csv(edit self, text: Str) {
 }
 
 fn Survey.add_row(edit self, row: csv.Reader) {
-  route_name = "{name_in(row, "route")} {cell_in(row, "direction")}"
+  key = RouteKey { route: name_in(row, "route"), direction: cell_in(row, "direction") }
   departure = Departure {
     date: time.Date.parse(cell_in(row, "date")) else fail bad_cell(row, "date", :date),
     time: parse_time(cell_in(row, "departure")) else fail bad_cell(row, "departure", :time),
@@ -87,7 +94,7 @@ fn Survey.add_row(edit self, row: csv.Reader) {
   stop = name_in(row, "stop")
   (on, off) = (number_in(row, "on"), number_in(row, "off"))
 
-  edit route_rows = @routes.get_or_insert_by(route_name.trim(), () => RouteRows {})
+  edit route_rows = @routes.get_or_insert_by(key, () => RouteRows {})
   route_rows.add(departure, sequence, stop, on, off)
 }
 
@@ -181,12 +188,12 @@ spec fn has_trips(built: Route, rows: RouteRows) -> Bool {
 pub fn Survey.into_routes(take self) -> List<Route> {
   claim result.size == (old @routes).size
   claim every at, entry in (old @routes).entry_list() {
-    result[at].name == entry.key and has_trips(result[at], entry.value)
+    result[at].name == entry.key.name() and has_trips(result[at], entry.value)
   }
 
   claim every built in result { is_in_sequence(built.stops) }
 
-  @routes.map((name, rows) => build_route(name, rows))
+  @routes.map((key, rows) => build_route(key.name(), rows))
 }
 
 fn build_route(name: Str, rows: RouteRows) -> Route {
