@@ -84,6 +84,25 @@ test "a spreadsheet's export is read" {
   expect routes[0].trips[0].raw == Counts { ons: [3], offs: [1] }
 }
 
+test "no kind of space around a heading or a cell changes what's read" {
+  rows = [
+    "route,direction,trip,date,departure,sequence,stop,on,off",
+    "7,out,a,2026-03-02,08:00,1,Depot,2,0",
+    "7,out,a,2026-03-02,08:00,2,Mill,0,2",
+    ",,,,,,,,",
+  ]
+
+  var cells = rows.map(row => row.split(',').map(cell => Text(cell)))
+  space = each(" ", "\u{a0}", "\u{3000}")
+  edit padded = cells[each(1, 0, 3)][each(0..9)]
+  padded = "{space}{padded}{space}"
+
+  routes = routes_in([cells.map(row => row.join(",")).join("\n")])
+  expect routes.map(one => one.name) == ["7 out"]
+  expect routes[0].stops.map(stop => stop.name) == ["Depot", "Mill"]
+  expect routes[0].trips.map(run => run.raw) == [Counts { ons: [2, 0], offs: [0, 2] }]
+}
+
 test "a bad cell is refused, with its line" {
   expect complaint(header + "7,2026-02-30,08:00,1,Mill,1,0")
     == "line 2: column date should be a date such as 2026-03-02, not 2026-02-30"
