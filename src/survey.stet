@@ -1,6 +1,7 @@
 // Reads surveyors' counts from CSV, which has a row for each stop of each trip, in any order.
 import csv
 import time
+import unicode
 import ./balance { Counts }
 import ./route { Route, Stop }
 import ./trip { Departure, Seconds, Trip, max_people }
@@ -67,14 +68,14 @@ pub fn Survey.new() -> Survey { Survey { routes: Map() } }
 pub fn Survey.add_csv(edit self, text: Str) {
   {
     var reader = csv.named_reader(text, csv.guess_separator(text))
-    reader.rename_columns(name => name.trim().lower_ascii())
+    reader.rename_columns(name => unicode.trim(name).lower_ascii())
     for column in required_columns {
       if not reader.names.has(column) { fail BadRow { line: 1, problem: :missing_column(column) } }
     }
 
     while reader.next() {
       // Spreadsheets export an empty row as a row of empty cells.
-      if reader.row.all(cell => cell.is_blank()) { continue }
+      if reader.row.all(cell => unicode.trim(cell).is_empty()) { continue }
       @add_row(reader) catch problem { fail BadRow { line: reader.line, problem } }
     }
   } catch csv.ParseError(e) {
@@ -128,7 +129,7 @@ fn RouteRows.add(edit self, departure: Departure, sequence: Int, stop: Str, on: 
 }
 
 // A column that's optional and left out reads as empty.
-fn cell_in(row: csv.Reader, column: Str) -> Str { (row.get(column) else "").trim() }
+fn cell_in(row: csv.Reader, column: Str) -> Str { unicode.trim(row.get(column) else "") }
 
 fn name_in(row: csv.Reader, column: Str) -> Str {
   name = cell_in(row, column)
