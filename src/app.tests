@@ -102,6 +102,18 @@ test "from an hour, the jump zooms in on a trip that it left out, or else the ne
   expect elsewhere.zoom == :trips and elsewhere.row() == 2
 }
 
+test "from an hour that left nothing out, the jump counts from that hour" {
+  var text = "route,date,departure,sequence,stop,on,off\n"
+  for (hour, off) in [(6, 9), (7, 1), (8, 9), (9, 1)] {
+    text.add("7,2026-03-02,{hour}:00,1,Mill,9,0\n7,2026-03-02,{hour}:00,2,Quay,0,{off}\n")
+  }
+
+  var state = app_of(text)
+  (direction, expected) = each((Direction.forward, 9), (Direction.back, 7))
+  for action in [Action.zoom_out, :down(2), :jump(:excluded, direction)] { state.act(action) }
+  expect state.trip().departure.time / 3600 == expected
+}
+
 test "with nothing to jump to, the cursor stays" {
   state = after([:route(:forward), :down(1), :zoom_out, next_excluded])
   expect state.zoom == :hours and state.row() == 1
