@@ -233,26 +233,35 @@ test "from any cell, a jump lands on the nearest target in its direction" (
   }
 }
 
-test "from an hour, x and X open a trip that it left out, or else the nearest excluded one" (
+test "among hours, x and X open the nearest hour that left a trip out, wherever she was before" (
   seed: u64,
   direction: Direction,
 ) {
   text = model.drawn_survey(seed)
   route = model.routes_in(text)[0]
-  (trips, hours) = (route.trip_rows(10), route.hour_rows(10))
-  excluded = excluded_in(trips, 0)
-  for row, trip in trips {
-    var state = app_of(text)
-    for action in [Action.down(i32(row)), :zoom_out] { state.act(action) }
-    hour = hours[state.row()].trips
-    expect hour.has(trip.trips[0])
+  hours = route.hour_rows(10)
+  left_out = hours.map(hour => {
+    route.trips.find_where(trip => trip.percent_changed() > 10 and hour.trips.has(trip))
+  })
 
-    state.act(:jump(:excluded, direction))
-    left_out = excluded.first_where(place => hour.has(trips[place.0].trips[0]))
-    if (left_out else walk(trips, (row, 0), direction, excluded)) is some(place) {
-      expect state.zoom == :trips and state.row() == place.0
-    } else {
-      expect state.zoom == :hours
+  for row, trip in route.trips {
+    var zoomed_out = app_of(text)
+    for action in [Action.down(i32(row)), :zoom_out] { zoomed_out.act(action) }
+    expect hours[zoomed_out.row()].trips.has(trip)
+
+    for hour in 0..hours.size {
+      var state = copy zoomed_out
+      state.select_row(hour)
+      state.act(:jump(:excluded, direction))
+      ahead = List.filled_by(hours.size, steps => hour + steps * direction.step)
+      if ahead.filter_map(at => left_out[at.floor_mod(hours.size)]).first() is some(expected) {
+        excluded = excluded_in(route.trip_rows(10), 0)
+        position = excluded.count(place => place.0 <= expected)
+        expect state.zoom == :trips and state.row() == expected
+        expect state.notice == "Excluded trip {position} of {excluded.size}"
+      } else {
+        expect state.zoom == :hours and state.row() == hour
+      }
     }
   }
 }
