@@ -32,7 +32,7 @@
   the first of them in a tie. Among hours, it's the average that has to be crowded. Jumps stay on
   the route, and wrap around.
 - From hours, `x` and `X` zoom in on the first trip that the hour left out. If it left out none,
-  they go to the next or previous excluded trip, counting from the trip that was last selected.
+  they do that for the next or previous hour that left any out.
 - Zooming in from an hour returns to the last trip if it's in that hour, and otherwise opens the
   hour's fullest usable trip at the cursor.
 - In one trip's figures, up and down move along the stops, and left and right change the trip.

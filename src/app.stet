@@ -258,20 +258,30 @@ fn App.jump_to_crowded(edit self, direction: Direction) {
   @select_stop(place.stop)
 }
 
-// Hours don't show single trips, so from there this zooms in, on a trip that the selected hour left
-// out if there is one.
+// Hours don't show single trips, so from there this zooms in.
 fn App.jump_to_excluded(edit self, direction: Direction) {
   targets = @excluded_places()
-  if @zoom is :hours and targets.find_where(place => @hour().trips.has(place.row)) is some(found) {
-    @announce(:excluded, found, targets.size)
-    (@zoom, @trip_index) = (:trips, targets[found].row)
+  if @zoom is :hours and @nearest_left_out(direction) is some(row) {
+    @announce(:excluded, targets.count(place => place.row < row), targets.size)
+    (@zoom, @trip_index) = (:trips, row)
     return
   }
 
   place =
     @choose(:excluded, targets, Place { row: @trip_index, stop: @stop }, direction) else return
-  if @zoom is :hours { @zoom = :trips }
   @trip_index = place.row
+}
+
+// Goes round the hours, beginning with the selected one, to the first trip that any left out.
+fn App.nearest_left_out(self, direction: Direction) -> Size? {
+  hours = @route().hours
+  for steps in 0..hours.size {
+    for row in hours[(@hour_index + steps * direction.step).floor_mod(hours.size)].trips {
+      if not @route().trips[row].is_usable(@limits.allowance) { return row }
+    }
+  }
+
+  none
 }
 
 fn App.choose(
