@@ -147,6 +147,27 @@ test "so does a figure, so that it can't be read as a smaller one" {
   expect lines_after("-", (20, 12))[4] == "Mon-Fri 07:00      …"
 }
 
+// A trip that needs 50% changed, with this direction and label.
+fn named_app(direction: Str, label: Str) -> App {
+  trip = "7,{direction},{label},2026-03-02,07:00"
+  app_of(
+    "route,direction,trip,date,departure,sequence,stop,on,off\n{trip},1,A,90,0\n{trip},2,B,0,30"
+  )
+}
+
+test "long names don't hide that a trip is excluded, or the allowance" {
+  var session = ui.Session.new((80, 24))
+  var state = named_app(
+    "to the Airport's North Terminal via the General Hospital and Harbor Road",
+    "Northern-Depot-Spring-Timetable-Weekday-042000-block-4411-run-17",
+  )
+
+  session.send_keys("+")
+  screen = render(edit session, edit state).text()
+  expect screen.contains("excluded, as it needs 60 of 120 ons and offs (50%)")
+  expect screen.contains("1 trip, 1 excluded (over 10%)")
+}
+
 test "a load of 1,000 doesn't spill into the next cell, and the caption has its figure" {
   text = """
     route,date,departure,sequence,stop,on,off
