@@ -147,12 +147,11 @@ test "so does a figure, so that it can't be read as a smaller one" {
   expect lines_after("-", (20, 12))[4] == "Mon-Fri 07:00      …"
 }
 
-// A trip that needs 50% changed, with this direction and label.
-fn named_app(direction: Str, label: Str) -> App {
+// A trip that needs 50% changed, with these names.
+fn named_app(direction: Str, label: Str, stop: Str = "Mill") -> App {
   trip = "7,{direction},{label},2026-03-02,07:00"
-  app_of(
-    "route,direction,trip,date,departure,sequence,stop,on,off\n{trip},1,A,90,0\n{trip},2,B,0,30"
-  )
+  header = "route,direction,trip,date,departure,sequence,stop,on,off"
+  app_of("{header}\n{trip},1,{stop},90,0\n{trip},2,{stop},0,30")
 }
 
 test "long names don't hide that a trip is excluded, or the allowance" {
@@ -166,6 +165,25 @@ test "long names don't hide that a trip is excluded, or the allowance" {
   screen = render(edit session, edit state).text()
   expect screen.contains("excluded, as it needs 60 of 120 ons and offs (50%)")
   expect screen.contains("1 trip, 1 excluded (over 10%)")
+}
+
+test "no name pushes a figure off a screen of 80 columns" (letter: Char, size: u8) {
+  name = `"A` + "{letter}".repeat(Size(size)).replace(`"`, `""`) + `z"`
+  var state = named_app(name, name, name), session = ui.Session.new((80, 12))
+  leg = "45 aboard, raw 90, 100% rests on corrections"
+  verdict = "excluded, as it needs 60 of 120 ons and offs (50%)"
+  steps: List<(Text, List<Text>)> = [
+    ("-", ["0/1   ·   ·", "averages 0 trips, and leaves out 1"]),
+    ("+", ["✗ 50%  45█  ·", leg, verdict]),
+    ("+", ["90    0   90     45    0   45", leg, verdict]),
+  ]
+
+  for (key, figures) in steps {
+    session.send_keys(key)
+    screen = render(edit session, edit state).text()
+    expect screen.starts_with("Route 7 A") and screen.contains("1 trip, 1 excluded (over 10%)")
+    for figure in figures { expect screen.contains(figure) }
+  }
 }
 
 test "a load of 1,000 doesn't spill into the next cell, and the caption has its figure" {
