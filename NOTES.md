@@ -45,6 +45,7 @@
 - A trip's ons and offs can add up to at most a billion, which keeps the arithmetic exact. The grid
   shows a load of 1,000 or more as `1k+`, and the caption has the figure.
 - A load, count or percentage that's cut off by the screen's edge ends in `…`.
+- A long route name or trip label is shortened, to leave room for the figures after it.
 - Spaces around a heading or a cell are ignored, including no-break ones.
 - Rows share a route only if their routes and their directions both match. So route `7 out` with no
   direction is kept apart from route `7` in the direction `out`, though their titles read the same.

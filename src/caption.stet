@@ -5,6 +5,15 @@ import ./palette
 import ./typical { Tally }
 import ./words
 
+// Enough for a date, a time and the start of a trip's label.
+const min_name_width = 25
+
+// A long name is shortened, so that it can't push the figures after it off the screen.
+pub fn named_line(name: Str, figures: [Run], columns: Size) -> List<Run> {
+  room = max(columns - tui.row_width(figures), min_name_width)
+  [Run { text: tui.truncate(name, room), style: palette.strong }] + figures
+}
+
 // The figures come first, so that long stop names can't push them off the screen.
 pub fn leg(state: App) -> List<Run> {
   stops = state.route().stops
@@ -33,8 +42,8 @@ fn share_in_words(total: Tally) -> Text {
   if total.shift == 0 { "as counted" } else { "{total.percent_corrected()}% rests on corrections" }
 }
 
-pub fn row(state: App) -> List<Run> {
-  if state.zoom is :hours { hour_in_words(state) } else { trip_in_words(state) }
+pub fn row(state: App, columns: Size) -> List<Run> {
+  if state.zoom is :hours { hour_in_words(state) } else { trip_in_words(state, columns) }
 }
 
 fn hour_in_words(state: App) -> List<Run> {
@@ -46,7 +55,7 @@ fn hour_in_words(state: App) -> List<Run> {
   ]
 }
 
-fn trip_in_words(state: App) -> List<Run> {
+fn trip_in_words(state: App, columns: Size) -> List<Run> {
   shown = state.trip()
   name = "{shown.departure.date} {words.clock(shown.departure.time)} {shown.departure.label}"
   size =
@@ -59,5 +68,5 @@ fn trip_in_words(state: App) -> List<Run> {
     Run { text: "consistent, and left alone" }
   }
 
-  [Run { text: "{name.trim()}: ", style: palette.strong }, verdict]
+  named_line(name.trim(), [Run { text: ": ", style: palette.strong }, verdict], columns)
 }

@@ -35,7 +35,11 @@ fn draw_heading(edit frame: Frame, shown: Trip, layout: Layout) {
   group_width = 3 * layout.figure_width
   frame.put(0, 0, words.departure(shown.departure), palette.strong)
   frame.put(name_width, 0, "raw".pad_start(group_width) + gap, palette.strong)
-  frame.append("corrected".pad_start(group_width), palette.strong)
+  frame.append("corrected".pad_start(group_width) + gap, palette.strong)
+
+  // There's more room for the label here than in the caption.
+  room = max(frame.columns - frame.write_position().0, 0)
+  frame.append(tui.truncate(shown.departure.label, room), palette.muted)
 
   frame.put(0, 1, "Stop".pad_end(name_width), palette.muted)
   frame.put(0, 2, "Whole trip".pad_end(name_width), palette.strong)

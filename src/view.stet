@@ -9,7 +9,12 @@ import ./palette
 import ./trip_sheet
 
 pub fn show(edit app: App) {
-  title(app)
+  ui.with_size((columns, _) => main_screen(edit app, columns))
+  if app.is_showing_help { help_dialog() }
+}
+
+fn main_screen(edit app: App, columns: Size) {
+  title(app, columns)
   ui.with_size((_, rows) => {
     ui.canvas((edit frame) => {
       if app.zoom is :one_trip {
@@ -23,7 +28,7 @@ pub fn show(edit app: App) {
   })
 
   ui.styled_text(caption.leg(app), wraps: false)
-  ui.styled_text(caption.row(app), wraps: false)
+  ui.styled_text(caption.row(app, columns), wraps: false)
   legend = if app.zoom is :one_trip { trip_sheet.legend() } else { landscape.legend(app) }
   ui.styled_text(legend, wraps: false)
   if app.notice.is_empty() {
@@ -31,8 +36,6 @@ pub fn show(edit app: App) {
   } else {
     ui.label(app.notice, style: palette.strong)
   }
-
-  if app.is_showing_help { help_dialog() }
 }
 
 fn help_dialog() {
@@ -61,16 +64,14 @@ fn handle_keys(edit app: App, page: Size) {
   })
 }
 
-fn title(app: App) {
+fn title(app: App, columns: Size) {
   trips = app.route().trips
   excluded = trips.count(trip => not trip.is_usable(app.limits.allowance))
-  ui.styled_text(
-    [
-      Run { text: "Route {app.route().name}", style: palette.strong },
-      Run { text: " ({app.route_index + 1}/{app.route_count()})", style: palette.muted },
-      Run { text: "  {trips.size.with_noun("trip", "trips")}, {excluded.with_commas()} excluded" },
-      Run { text: " (over {app.limits.allowance}%)", style: palette.muted },
-    ],
-    wraps: false,
-  )
+  figures = [
+    Run { text: " ({app.route_index + 1}/{app.route_count()})", style: palette.muted },
+    Run { text: "  {trips.size.with_noun("trip", "trips")}, {excluded.with_commas()} excluded" },
+    Run { text: " (over {app.limits.allowance}%)", style: palette.muted },
+  ]
+
+  ui.styled_text(caption.named_line("Route {app.route().name}", figures, columns), wraps: false)
 }

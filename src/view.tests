@@ -167,6 +167,13 @@ test "long names don't hide that a trip is excluded, or the allowance" {
   expect screen.contains("1 trip, 1 excluded (over 10%)")
 }
 
+test "a label that the caption has to shorten is also above the trip's figures" {
+  var state = named_app("out", "Weekday-042000-run-17"), session = ui.Session.new((80, 24))
+  session.send_keys("+")
+  screen = render(edit session, edit state).text()
+  expect screen.contains("07:00 Weekday…: excluded") and screen.contains("Weekday-042000-run-17")
+}
+
 test "no name pushes a figure off a screen of 80 columns" (letter: Char, size: u8) {
   name = `"A` + "{letter}".repeat(Size(size)).replace(`"`, `""`) + `z"`
   var state = named_app(name, name, name), session = ui.Session.new((80, 12))
