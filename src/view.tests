@@ -205,6 +205,23 @@ test "a load of 1,000 doesn't spill into the next cell, and the caption has its 
   expect screen.contains("1k+ 999   ·") and screen.contains("1000 aboard")
 }
 
+// The landscape's line for an hour that has this many trips.
+fn busy_hour_line(usable: Size, excluded: Size) -> Text {
+  var text = "route,trip,date,departure,sequence,stop,on,off\n"
+  for bus in 0..usable + excluded {
+    text.add("7,{bus},2026-03-02,07:00,1,Mill,{if bus < usable { 0 } else { 1 }},0\n")
+  }
+
+  var state = app_of(text), session = ui.Session.new((80, 12))
+  session.send_keys("-")
+  frame = render(edit session, edit state)
+  frame.text().lines()[4]
+}
+
+test "an hour's thousand trips don't run into its time" {
+  expect busy_hour_line(1012, 0).starts_with("Mon-Fri 07:00 ")
+}
+
 test "a cell with no gauge is colored across its whole width" {
   expect style_of(frame_after(""), 7, " 50  70 ")?.background == :numbered(160)
 }
