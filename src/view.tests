@@ -222,6 +222,14 @@ test "an hour's thousand trips don't run into its time" {
   expect busy_hour_line(1012, 0).starts_with("Mon-Fri 07:00 ")
 }
 
+test "an hour's counts of any width stay between its time and its cells" {
+  sizes = [(1, "1"), (99, "99"), (999, "999"), (1000, "1k+"), (10_000, "1k+")]
+  (total, total_text) = sizes[each(0..sizes.size)]
+  (used, used_text) = each((total, total_text), (0, "0"))
+  expect busy_hour_line(used, total - used)
+    == "Mon-Fri 07:00 {"{used_text}/{total_text}".pad_start(8)}   ·"
+}
+
 test "a cell with no gauge is colored across its whole width" {
   expect style_of(frame_after(""), 7, " 50  70 ")?.background == :numbered(160)
 }
