@@ -43,7 +43,7 @@
 - A bad row stops the loading, with its file and line, and exit code 1. That includes a blank
   count, a second row for one stop of a trip, and two names for one sequence number of a route.
 - A trip's ons and offs can add up to at most a billion, which keeps the arithmetic exact. The grid
-  shows a load of 1,000 or more as `1k+`, and the caption has the figure.
+  shows a load or a count of trips of 1,000 or more as `1k+`, and the caption has the figure.
 - A load, count or percentage that's cut off by the screen's edge ends in `…`.
 - A long route name or trip label is shortened, to leave room for the figures after it.
 - Spaces around a heading or a cell are ignored, including no-break ones.

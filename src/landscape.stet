@@ -100,7 +100,7 @@ fn draw_hour_label(edit frame: Frame, y: Int, state: App, row: Size) {
   frame.put(0, y, words.hour(hours[row]), label_style(state, row, is_new_day))
 
   used = state.usable_count(hours[row])
-  share = "{used}/{hours[row].trips.size}"
+  share = "{short_figure(used)}/{short_figure(hours[row].trips.size)}"
   put_figure(
     edit frame,
     label_width - 1 - share.size,
@@ -136,8 +136,13 @@ fn cell(state: App, bands: [Band], row: Size, stop: Size) -> tui.Run {
     palette.style_for(bands, value)
   }
 
-  figure = if value < 1000 { "{value}" } else { "1k+" }
+  figure = short_figure(value)
   tui.Run { text: "{figure.pad_start(3)}{palette.gauge(tally.percent_corrected())}", style }
+}
+
+// The grid has three columns for a figure. The caption has it in full.
+fn short_figure(value: Size) -> Text {
+  if value < 1000 { "{value}" } else { "1k+" }
 }
 
 pub fn legend(state: App) -> List<tui.Run> {
