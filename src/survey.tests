@@ -147,6 +147,12 @@ test "a file that isn't a table of counts is refused" {
   expect complaint(header + "7,\"2026") == "line 2: a quote isn't closed"
 }
 
+test "a missing column is reported on the header's own line" {
+  blank_lines = each(0..3)
+  expect complaint("\n".repeat(blank_lines) + "route,date,departure,sequence,stop,on\n")
+    == "line {blank_lines + 1}: there's no column called off"
+}
+
 test "no text in a cell causes a panic" (cell: Text, column: u8) {
   var cells: List<Text> = ["7", "2026-03-02", "08:00", "1", "Mill", "1", "0"]
   cells[column % 7] = cell
