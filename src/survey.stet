@@ -70,7 +70,9 @@ pub fn Survey.add_csv(edit self, text: Str) {
     var reader = csv.named_reader(text, csv.guess_separator(text))
     reader.rename_columns(name => unicode.trim(name).lower_ascii())
     for column in required_columns {
-      if not reader.names.has(column) { fail BadRow { line: 1, problem: :missing_column(column) } }
+      if not reader.names.has(column) {
+        fail BadRow { line: reader.line, problem: :missing_column(column) }
+      }
     }
 
     while reader.next() {
