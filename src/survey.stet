@@ -55,6 +55,9 @@ type RouteRows { stops: Map<Int, Text> = Map(), trips: Map<Departure, TripRows> 
   claim every _, trip_rows in @trips {
     every sequence, _ in trip_rows.visits { @stops.has(sequence) }
   }
+  claim every _, trip_rows in @trips {
+    trip_rows.people == trip_rows.visits.values().sum(visit => visit.on + visit.off)
+  }
 
 type TripRows { visits: Map<Int, Visit> = Map(), people: Size = 0 }
 type Visit { on: Size, off: Size }
@@ -107,12 +110,11 @@ fn RouteRows.add(edit self, departure: Departure, sequence: Int, stop: Str, on: 
     @visit(departure, sequence) is some(kept) and kept.on == on and kept.off == off
   }
 
-  // It's only refused for a second name, a second row or too many people.
-  claim if fails {
-    ((old @stops).get(sequence) is some(name) and name != stop)
+  // It's refused exactly for a second name, a second row or too many people.
+  claim fails
+    == (((old @stops).get(sequence) is some(name) and name != stop)
       or (old self).visit(departure, sequence) is not none
-      or ((old @trips).get(departure)?.people else 0) + on + off > max_people
-  }
+      or ((old @trips).get(departure)?.people else 0) + on + off > 1_000_000_000)
 
   // No row takes the place of an earlier one, or brings in any but itself.
   claim if succeeds { (old self).visit(departure, sequence) is none }
