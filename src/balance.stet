@@ -85,26 +85,28 @@ pub spec fn is_scaled_in_runs(
     }
 }
 
+// A cut falls between a stop's offs and its ons, so the ons are set back by one stop here.
+pub spec fn is_proportional(counted: Counts, corrected: Counts) -> Bool {
+  any cuts: Cuts {
+    is_scaled_in_runs(
+      [0] + counted.ons,
+      counted.offs + [0],
+      [0] + corrected.ons,
+      corrected.offs + [0],
+      cuts.at,
+    )
+  }
+}
+
 pub fn balance(counted: Counts) -> Counts {
   claim result.ons.size == counted.ons.size
   claim is_consistent(result)
+  claim is_proportional(counted, result)
   claim if is_consistent(counted) { result == counted }
   claim people_changed(counted, result) <= counted.ons.sum() + counted.offs.sum()
 
   // Nobody is made up at a stop where nobody was counted.
   claim keeps_zeros(counted.ons, result.ons) and keeps_zeros(counted.offs, result.offs)
-
-  // The corrections are proportional. A cut falls between a stop's offs and its ons, so the ons
-  // are set back by one stop here.
-  claim any cuts: Cuts {
-    is_scaled_in_runs(
-      [0] + counted.ons,
-      counted.offs + [0],
-      [0] + result.ons,
-      result.offs + [0],
-      cuts.at,
-    )
-  }
 
   // There's no way to make the trip consistent that changes fewer people.
   claim every other: Counts {

@@ -35,6 +35,9 @@ pub type Trip {
   claim @stops.size == @raw.ons.size == @corrected.ons.size == @loads.size
   claim is_rising(@stops)
   claim balance.is_consistent(@corrected)
+  claim balance.is_proportional(@raw, @corrected)
+  claim balance.keeps_zeros(@raw.ons, @corrected.ons)
+    and balance.keeps_zeros(@raw.offs, @corrected.offs)
   claim if balance.is_consistent(@raw) { @corrected == @raw }
   claim @people_counted == @raw.ons.sum() + @raw.offs.sum()
   claim @people_changed == balance.people_changed(@raw, @corrected)
