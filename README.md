@@ -77,8 +77,8 @@ Balancing a trip:
 
 Keeping the counts:
 - A row that's added to a route is kept, and replaces no other. Once its cells have been read, it's
-  only refused for a second name for its stop, a second row for that stop of its trip, or a trip of
-  more than a billion.
+  refused exactly when it gives a second name to its stop, is a second row for that stop of its
+  trip, or takes its trip over a billion.
 - Each route has every trip that was added to it and no others, in order of departure, with each
   raw count at its own stop. No key changes a route.
 - Reading the CSV's cells, picking the route that a row belongs to, and the stops' names are only
@@ -96,9 +96,10 @@ The figures for a cell:
 The jumps:
 - `x` and `X` choose from a list of all the route's excluded trips and no others.
 - `c` and `C` choose from a list of the fullest leg of every crowded stretch, with none in an
-  excluded trip. Gathering a row's loads for that list is only tested.
+  excluded trip.
 - The next place in such a list is the nearest one in that direction, going round at the end.
-  Passing in the cursor, moving it there, and what `x` picks from an hour are only tested.
+  Passing in the cursor, moving it there, and which excluded trip `x` picks from an hour are only
+  tested.
 
 The proofs rely on the claims of Stet's standard library. They cover the calls that return, and not
 those that panic or run out of memory.

@@ -199,6 +199,11 @@ fn App.fullest_trip_in_hour(self) -> Size {
 
 // The figures in one row, with 0 for an empty cell.
 fn App.loads_in(self, row: Size) -> List<Size> {
+  claim result.size == @route().stops.size
+  claim every stop, load in result {
+    if @cell(row, stop) returns cell { load == (cell?.load() else 0) }
+  }
+
   List.filled_by(@route().stops.size, stop => @cell(row, stop)?.load() else 0)
 }
 
@@ -274,6 +279,8 @@ fn App.jump_to_excluded(edit self, direction: Direction) {
 
 // Goes round the hours, beginning with the selected one, to the first trip that any left out.
 fn App.nearest_left_out(self, direction: Direction) -> Size? {
+  claim if result is some(row) { @route().trips[row].needs_more_than(@limits.allowance) }
+
   hours = @route().hours
   for steps in 0..hours.size {
     for row in hours[(@hour_index + steps * direction.step).floor_mod(hours.size)].trips {

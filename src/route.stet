@@ -13,7 +13,7 @@ pub type Route {
   pub readonly hours: List<Hour>,
 } where stops.size > 0 and trips.size > 0
   claim every at in 1..@trips.size { @trips[at - 1].departure <= @trips[at].departure }
-  claim typical.are_hours_of(@hours, @trips)
+  claim typical.are_hours_of(@hours, @trips) and typical.are_in_order(@hours)
 
 pub fn Route.new(take name: Text, take stops: List<Stop>, take trips: List<Trip>) -> Route {
   require stops.size > 0 and trips.size > 0

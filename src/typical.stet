@@ -82,12 +82,17 @@ pub spec fn are_hours_of(hours: [Hour], trips: [Trip]) -> Bool {
   }) and every one in trips { hours.any(hour => begins_in(one, hour.days, hour.hour)) }
 }
 
+// No hour comes twice, either.
+pub spec fn are_in_order(hours: [Hour]) -> Bool {
+  every at in 1..hours.size {
+    (Int(hours[at - 1].days), hours[at - 1].hour) < (Int(hours[at].days), hours[at].hour)
+  }
+}
+
 // The hours in which any trip leaves: weekdays first, and each kind of day from morning to night.
 pub fn hours_of(trips: [Trip]) -> List<Hour> {
   claim are_hours_of(result, trips)
-  claim every at in 1..result.size {
-    (Int(result[at - 1].days), result[at - 1].hour) < (Int(result[at].days), result[at].hour)
-  }
+  claim are_in_order(result)
 
   var by_hour = Map<(Days, Int), List<Size>>()
   for at, one in trips {
