@@ -108,9 +108,8 @@ those that panic or run out of memory.
 
 The keys, the options, the cursor and all that's drawn. A plain model, in src/model.tests, works out
 from a file's text what the screen should show, and shares only the balancing with the program. On
-made-up surveys and on the sample, the tests compare it with the figures, bars beside them, colors,
-✗ marks and captions after each key, and with where the jumps land. The lengths of the bars in one
-trip's figures have only a few examples.
+made-up surveys and on the sample, the tests compare it with the figures, bars, colors, ✗ marks and
+captions after each key, and with where the jumps land.
 
 ### Checked at run time
 

@@ -414,6 +414,19 @@ fn expect_landscape(frame: tui.Frame, state: App, rows: [model.Row], chosen: Cho
   }
 }
 
+// The whole bar, and its part that rests on corrections, are to scale and rounded up to a cell.
+fn expect_bar(line: Str, load: Int, raw: Int, full_bar: Int, room: Int) {
+  (solid, added, taken) = (line.count("█"), line.count("▒"), line.count("·"))
+  counted = max(raw, 0)
+  for (cells, people) in [
+    (solid + added + taken, max(load, counted)),
+    (added, max(load - counted, 0)),
+    (taken, max(counted - load, 0)),
+  ] {
+    expect (cells - 1) * full_bar < people * room <= cells * full_bar
+  }
+}
+
 fn expect_sheet(frame: tui.Frame, state: App, route: model.Route, is_excluded: Bool) {
   lines = frame.text().lines()
   trip = route.trips[state.row()]
@@ -425,6 +438,8 @@ fn expect_sheet(frame: tui.Frame, state: App, route: model.Route, is_excluded: B
   ]
 
   expect lines[3].words().filter_map(word => word.to_int()) == totals.map(total => Int(total))
+  loads = route.sequences.map(sequence => trip.loads_after(sequence))
+  full_bar = max(loads.map(both => max(both.0, both.1)).max() else 0, state.limits.crowded)
   top = top_row(frame, state.stop)
   for down in 0..min(frame.rows - 8, route.sequences.size) {
     sequence = route.sequences[top + down]
@@ -449,6 +464,7 @@ fn expect_sheet(frame: tui.Frame, state: App, route: model.Route, is_excluded: B
     }
 
     // The bar begins in this column, if there's room for one.
+    expect_bar(figures, load, raw, full_bar, max(frame.columns - 54, 0))
     if frame.columns > 54 and max(load, raw) > 0 {
       color = color_for_load(load, state.limits.crowded)
       expect styles[54].color == if is_excluded { palette.excluded.color } else { color }
