@@ -9,6 +9,14 @@
   trips: 3 on and 2 off needs 20%.
 - **What is crowded?** The spec gives no figure here either. We say 50 people or more, on every
   route, and the analyst can change that.
+- **Does a load rest on corrections that cancel?** We say no, and only compare it with the raw load.
+  If 11 on and 1 off become 10 on and 0 off, that load of 10 shows "as counted". Adding up every
+  change so far would show it, but would also count people who have since got off.
+- **Should a trip be cut where rounding would have hidden the negative load?** We say yes, so that
+  the cuts don't depend on the rounding. Saying no would change 2 of the sample's 1,802 trips, by
+  one person aboard, and neither's total correction.
+- **Are `Out` and `out` one direction?** We say no. Names are compared as they're written, so those
+  are two routes, each with its own averages. Ignoring case would also merge routes `7a` and `7A`.
 
 ## Rules that must always hold
 1. Corrected counts are whole people, the load never goes negative, and everyone who boards gets
@@ -24,7 +32,6 @@
 ## Other rules
 - The part of a load that rests on corrections is its difference from the load that the raw counts
   give, as a share of the corrected load, up to 100%. In an average, those differences don't cancel.
-- Whether one scaling would leave a negative load is judged before rounding to whole people.
 - Percentages round up, so 0% means untouched. Average loads round to the nearest person, with a
   half going up, and it's the rounded figure that's colored and called crowded.
 - An excluded trip shows the loads that it would have if it were corrected. It's never crowded.

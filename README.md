@@ -52,7 +52,7 @@ Give it one or more CSV files in UTF-8, with a row for each stop of each trip, i
 `departure` is when the trip began, so it's the same in all of a trip's rows. `sequence` is the
 stop's number along the route, and is the same on every trip. An optional `direction` column splits
 a route in two, and an optional `trip` column tells apart buses that leave together. Other columns
-are ignored. The files are never changed.
+are ignored, but have to be valid CSV, and no heading may come twice. The files are never changed.
 
 ## How a trip is balanced
 
