@@ -2,7 +2,7 @@
 import ./jumps { Place }
 import ./route { Route }
 import ./trip { Allowance, Trip }
-import ./typical { Hour, Tally }
+import ./typical { Grouping, Slot, Tally }
 
 pub type CrowdedLoad = Int where it >= 1
 pub data Limits { allowance: Allowance, crowded: CrowdedLoad }
@@ -12,7 +12,8 @@ pub table Direction | step: Int {
   back              | -1
 }
 
-pub type Zoom = hours | trips | one_trip
+// The slots are hours or departures.
+pub type Zoom = slots | trips | one_trip
 
 // What the landscape's figures and colors stand for.
 pub type Measure = loads | corrections
@@ -42,10 +43,11 @@ pub type App {
   pub readonly limits: Limits,
   pub readonly route_index: Size = 0,
   pub readonly zoom: Zoom = :trips,
+  pub readonly grouping: Grouping = :hours,
   pub readonly measure: Measure = :loads,
-  // The trip is remembered while she looks at hours, so that zooming back in can return to it.
+  // The trip is remembered while she looks at slots, so that zooming back in can return to it.
   trip_index: Size = 0,
-  hour_index: Size = 0,
+  slot_index: Size = 0,
   pub readonly stop: Size = 0,
   // What the last action found. The next one clears it.
   pub readonly notice: Text = "",
@@ -66,34 +68,35 @@ pub fn App.new(take routes: List<Route>, limits: Limits) -> App {
 pub fn App.route(self) -> read Route { @routes[@route_index].value }
 pub fn App.route_count(self) -> Size { @routes.size }
 pub fn App.trip(self) -> read Trip { @route().trips[@trip_index] }
-pub fn App.hour(self) -> read Hour { @route().hours[@hour_index] }
+pub fn App.slots(self) -> [Slot] { @route().slots(@grouping) }
+pub fn App.slot(self) -> read Slot { @slots()[@slot_index] }
 
 pub fn App.row(self) -> Size {
-  if @zoom is :hours { @hour_index } else { @trip_index }
+  if @zoom is :slots { @slot_index } else { @trip_index }
 }
 
 pub fn App.row_count(self) -> Size {
   claim never panics
 
-  if @zoom is :hours { @route().hours.size } else { @route().trips.size }
+  if @zoom is :slots { @slots().size } else { @route().trips.size }
 }
 
 pub fn App.is_excluded(self, row: Size) -> Bool {
   require row < @row_count()
   claim never panics
-  claim result == (@zoom is not :hours and @route().trips[row].needs_more_than(@limits.allowance))
+  claim result == (@zoom is not :slots and @route().trips[row].needs_more_than(@limits.allowance))
 
-  @zoom is not :hours and not @route().trips[row].is_usable(@limits.allowance)
+  @zoom is not :slots and not @route().trips[row].is_usable(@limits.allowance)
 }
 
-pub fn App.usable_count(self, hour: Hour) -> Size {
-  hour.trips.count(at => @route().trips[at].is_usable(@limits.allowance))
+pub fn App.usable_count(self, slot: Slot) -> Size {
+  slot.trips.count(at => @route().trips[at].is_usable(@limits.allowance))
 }
 
 // The load leaving a stop in one row, or none if there's nothing to show there.
 pub fn App.cell(self, row: Size, stop: Size) -> Tally? {
   // Among trips, it's that trip's own load, whether or not it's excluded.
-  claim if @zoom is not :hours {
+  claim if @zoom is not :slots {
     shown = @route().trips[row]
     if result is some(total) {
       shown.runs_from(stop)
@@ -105,19 +108,19 @@ pub fn App.cell(self, row: Size, stop: Size) -> Tally? {
     }
   }
 
-  // Among hours, it adds up all of that hour's usable trips and no others, under the allowance
+  // Among slots, it adds up all of that slot's usable trips and no others, under the allowance
   // that's in force. It's none only if there aren't any.
-  claim if @zoom is :hours {
-    hour = @route().hours[row]
-    in_hour = typical.trips_in(@route().trips, hour.days, hour.hour)
-    typical.is_tally_of(result else Tally {}, in_hour, stop, @limits.allowance)
+  claim if @zoom is :slots {
+    slot = @slots()[row]
+    in_slot = typical.trips_in(@route().trips, @grouping, slot.days, slot.start)
+    typical.is_tally_of(result else Tally {}, in_slot, stop, @limits.allowance)
   }
 
   claim if result is some(total) { total.trips > 0 }
 
   trips = @route().trips
-  if @zoom is not :hours { return Tally.of(try trips[row].load_leaving(stop)) }
-  total = typical.tally(trips, @route().hours[row].trips, stop, @limits.allowance)
+  if @zoom is not :slots { return Tally.of(try trips[row].load_leaving(stop)) }
+  total = typical.tally(trips, @slots()[row].trips, stop, @limits.allowance)
   if total.trips > 0 { total } else { none }
 }
 
@@ -152,12 +155,12 @@ fn App.select_stop(edit self, stop: Int) { @stop = stop.clamp(0, @route().stops.
 
 fn App.select_row(edit self, row: Int) {
   nearest = row.clamp(0, @row_count() - 1)
-  if @zoom is :hours { @hour_index = nearest } else { @trip_index = nearest }
+  if @zoom is :slots { @slot_index = nearest } else { @trip_index = nearest }
 }
 
 fn App.switch_day(edit self, direction: Direction) {
-  if @zoom is :hours {
-    @hour_index = @route().same_hour_next_days(@hour_index, direction.step)
+  if @zoom is :slots {
+    @slot_index = @route().same_slot_next_days(@grouping, @slot_index, direction.step)
   } else {
     @trip_index = @route().same_time_next_day(@trip_index, direction.step)
   }
@@ -166,35 +169,35 @@ fn App.switch_day(edit self, direction: Direction) {
 // Stays at about the same date and time, so that two routes can be compared.
 fn App.switch_route(edit self, direction: Direction) {
   departure = @trip().departure
-  (days, hour) = (@hour().days, @hour().hour)
+  (days, start) = (@slot().days, @slot().start)
   @route_index = (@route_index + direction.step).floor_mod(@routes.size)
   @trip_index = @route().nearest_trip(departure.date, departure.time)
-  @hour_index = @route().nearest_hour(days, hour)
+  @slot_index = @route().nearest_slot(@grouping, days, start)
   @select_stop(@stop)
 }
 
 fn App.zoom_out(edit self) {
   match @zoom {
     :one_trip => @zoom = :trips
-    :trips => (@zoom, @hour_index) = (:hours, @route().hour_of(@trip_index))
-    :hours => {}
+    :trips => (@zoom, @slot_index) = (:slots, @route().slot_of(@grouping, @trip_index))
+    :slots => {}
   }
 }
 
 fn App.zoom_in(edit self) {
-  if @zoom is :hours and not @hour().trips.has(@trip_index) {
-    @trip_index = @fullest_trip_in_hour()
+  if @zoom is :slots and not @slot().trips.has(@trip_index) {
+    @trip_index = @fullest_trip_in_slot()
   }
 
-  @zoom = if @zoom is :hours { :trips } else { :one_trip }
+  @zoom = if @zoom is :slots { :trips } else { :one_trip }
 }
 
-// The trip with the most aboard at the cursor. It's a usable one if the hour has any.
-fn App.fullest_trip_in_hour(self) -> Size {
+// The trip with the most aboard at the cursor. It's a usable one if the slot has any.
+fn App.fullest_trip_in_slot(self) -> Size {
   trips = @route().trips
-  @hour().trips.max_by(at => {
+  @slot().trips.max_by(at => {
     (trips[at].is_usable(@limits.allowance), trips[at].load_leaving(@stop)?.people else -1)
-  }) else panic("an hour has a trip")
+  }) else panic("a slot has a trip")
 }
 
 // The figures in one row, with 0 for an empty cell.
@@ -207,7 +210,7 @@ fn App.loads_in(self, row: Size) -> List<Size> {
   List.filled_by(@route().stops.size, stop => @cell(row, stop)?.load() else 0)
 }
 
-// Among hours this finds crowded averages. An excluded trip's loads can't be trusted, so it's never
+// Among slots this finds crowded averages. An excluded trip's loads can't be trusted, so it's never
 // called crowded.
 fn App.crowded_places(self) -> List<Place> {
   claim every at in 1..result.size { result[at - 1] < result[at] }
@@ -263,10 +266,10 @@ fn App.jump_to_crowded(edit self, direction: Direction) {
   @select_stop(place.stop)
 }
 
-// Hours don't show single trips, so from there this zooms in.
+// Slots don't show single trips, so from there this zooms in.
 fn App.jump_to_excluded(edit self, direction: Direction) {
   targets = @excluded_places()
-  if @zoom is :hours and @nearest_left_out(direction) is some(row) {
+  if @zoom is :slots and @nearest_left_out(direction) is some(row) {
     @announce(:excluded, targets.count(place => place.row < row), targets.size)
     (@zoom, @trip_index) = (:trips, row)
     return
@@ -277,13 +280,13 @@ fn App.jump_to_excluded(edit self, direction: Direction) {
   @trip_index = place.row
 }
 
-// Goes round the hours, beginning with the selected one, to the first trip that any left out.
+// Goes round the slots, beginning with the selected one, to the first trip that any left out.
 fn App.nearest_left_out(self, direction: Direction) -> Size? {
   claim if result is some(row) { @route().trips[row].needs_more_than(@limits.allowance) }
 
-  hours = @route().hours
-  for steps in 0..hours.size {
-    for row in hours[(@hour_index + steps * direction.step).floor_mod(hours.size)].trips {
+  slots = @slots()
+  for steps in 0..slots.size {
+    for row in slots[(@slot_index + steps * direction.step).floor_mod(slots.size)].trips {
       if not @route().trips[row].is_usable(@limits.allowance) { return row }
     }
   }

@@ -52,9 +52,9 @@ test "which trip is an hour's fullest usable one depends on the allowance in for
 }
 
 test "among hours, the next day is the next kind of day, and another route keeps the hour" {
-  expect after([:zoom_out, :day(:forward)]).hour().days == :saturdays
-  expect after([:zoom_out, :day(:forward), :day(:back)]).hour().hour == 8
-  expect after([:zoom_out, :down(1), :route(:forward)]).hour().hour == 8
+  expect after([:zoom_out, :day(:forward)]).slot().days == :saturdays
+  expect after([:zoom_out, :day(:forward), :day(:back)]).slot().start == 8 * 3600
+  expect after([:zoom_out, :down(1), :route(:forward)]).slot().start == 8 * 3600
 }
 
 test "within one trip, down moves along its stops and across moves to other trips" {
@@ -116,7 +116,7 @@ test "from an hour that left nothing out, the jump counts from that hour" {
 
 test "with nothing to jump to, the cursor stays" {
   state = after([:route(:forward), :down(1), :zoom_out, next_excluded])
-  expect state.zoom == :hours and state.row() == 1
+  expect state.zoom == :slots and state.row() == 1
   expect state.notice == "No trip on this route is excluded"
 }
 
@@ -147,13 +147,13 @@ fn peaks_in(rows: [model.Row], crowded: Int) -> List<(Size, Size)> {
 }
 
 fn rows_of(route: model.Route, zoom: Zoom, allowance: Allowance) -> List<model.Row> {
-  if zoom is :hours { route.hour_rows(allowance) } else { route.trip_rows(allowance) }
+  if zoom is :slots { route.hour_rows(allowance) } else { route.trip_rows(allowance) }
 }
 
 test "in a whole month, c and C go round every crowded stretch in order, among trips or hours" {
   text = sample.month()
-  zoom = each(Zoom.trips, Zoom.hours)
-  crowded = if zoom is :hours { 20 } else { 35 }
+  zoom = each(Zoom.trips, Zoom.slots)
+  crowded = if zoom is :slots { 20 } else { 35 }
   var state = app_of(text, crowded)
   state.zoom = zoom
   peaks = peaks_in(rows_of(model.routes_in(text)[0], zoom, 10), crowded)
@@ -224,7 +224,7 @@ test "from any cell, a jump lands on the nearest target in its direction" (
         state.select_stop(cell % route.sequences.size)
         for direction in Direction.all {
           expect_jump(state, rows, :crowded, direction)
-          if zoom is not :hours { expect_jump(state, rows, :excluded, direction) }
+          if zoom is not :slots { expect_jump(state, rows, :excluded, direction) }
         }
       }
     }
@@ -260,7 +260,7 @@ test "among hours, x and X open the nearest hour that left a trip out, wherever 
         expect state.zoom == :trips and state.row() == expected
         expect state.notice == "Excluded trip {position} of {excluded.size}"
       } else {
-        expect state.zoom == :hours and state.row() == hour
+        expect state.zoom == :slots and state.row() == hour
       }
     }
   }

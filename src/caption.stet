@@ -28,7 +28,7 @@ pub fn leg(state: App) -> List<Run> {
 }
 
 fn load_in_words(state: App) -> Text {
-  if state.zoom is :hours {
+  if state.zoom is :slots {
     total = state.cell(state.row(), state.stop) else return "No usable trip runs here"
     over = total.trips.with_noun("trip", "trips")
     return "{total.load()} aboard over {over}, {share_in_words(total)}"
@@ -43,14 +43,14 @@ fn share_in_words(total: Tally) -> Text {
 }
 
 pub fn row(state: App, columns: Size) -> List<Run> {
-  if state.zoom is :hours { hour_in_words(state) } else { trip_in_words(state, columns) }
+  if state.zoom is :slots { slot_in_words(state) } else { trip_in_words(state, columns) }
 }
 
-fn hour_in_words(state: App) -> List<Run> {
-  used = state.usable_count(state.hour())
-  excluded = state.hour().trips.size - used
+fn slot_in_words(state: App) -> List<Run> {
+  used = state.usable_count(state.slot())
+  excluded = state.slot().trips.size - used
   [
-    Run { text: words.hour(state.hour()).words().list().join(" "), style: palette.strong },
+    Run { text: words.slot(state.slot()).words().list().join(" "), style: palette.strong },
     Run { text: ": averages {used.with_noun("trip", "trips")}, and leaves out {excluded}" },
   ]
 }

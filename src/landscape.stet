@@ -1,4 +1,4 @@
-// Draws the grid of loads, with a column for each leg and a row for each trip or hour.
+// Draws the grid of loads, with a column for each leg and a row for each trip or slot.
 import extra/tui { Frame }
 import ./app { App }
 import ./palette { Band }
@@ -18,8 +18,8 @@ pub fn draw(edit frame: Frame, state: App) {
   bands = bands_for(state)
   for row in rows.first..rows.end {
     y = heading_rows + row - rows.first
-    if state.zoom is :hours {
-      draw_hour_label(edit frame, y, state, row)
+    if state.zoom is :slots {
+      draw_slot_label(edit frame, y, state, row)
     } else {
       draw_trip_label(edit frame, y, state, row)
     }
@@ -69,7 +69,7 @@ fn draw_heading(edit frame: Frame, state: App, stops: Window) {
   }
 
   frame.put(0, 0, "Stops {stops.first + 1}-{stops.end} of {names.size}", palette.muted)
-  (noun, figure) = if state.zoom is :hours {
+  (noun, figure) = if state.zoom is :slots {
     ("Hour", "trips used")
   } else {
     ("Trip", "correction")
@@ -94,13 +94,13 @@ fn draw_trip_label(edit frame: Frame, y: Int, state: App, row: Size) {
   }
 }
 
-fn draw_hour_label(edit frame: Frame, y: Int, state: App, row: Size) {
-  hours = state.route().hours
-  is_new_day = row == 0 or hours[row - 1].days != hours[row].days
-  frame.put(0, y, words.hour(hours[row]), label_style(state, row, is_new_day))
+fn draw_slot_label(edit frame: Frame, y: Int, state: App, row: Size) {
+  slots = state.slots()
+  is_new_day = row == 0 or slots[row - 1].days != slots[row].days
+  frame.put(0, y, words.slot(slots[row]), label_style(state, row, is_new_day))
 
-  used = state.usable_count(hours[row])
-  share = "{short_figure(used)}/{short_figure(hours[row].trips.size)}"
+  used = state.usable_count(slots[row])
+  share = "{short_figure(used)}/{short_figure(slots[row].trips.size)}"
   put_figure(
     edit frame,
     label_width - 1 - share.size,

@@ -1,7 +1,7 @@
 // One direction of one route, with all of its trips.
 import time
 import ./trip { Seconds, Trip }
-import ./typical { Days, Hour }
+import ./typical { Days, Grouping, Slot }
 
 // `sequence` is the stop's number in the file. Those rise along the route, but may have gaps.
 pub data Stop { sequence: Int, name: Text }
@@ -10,10 +10,12 @@ pub type Route {
   pub readonly name: Text,
   pub readonly stops: List<Stop>,
   pub readonly trips: List<Trip>,
-  pub readonly hours: List<Hour>,
+  hours: List<Slot>,
+  departures: List<Slot>,
 } where stops.size > 0 and trips.size > 0
   claim every at in 1..@trips.size { @trips[at - 1].departure <= @trips[at].departure }
-  claim typical.are_hours_of(@hours, @trips) and typical.are_in_order(@hours)
+  claim typical.are_slots_of(@hours, @trips, :hours) and typical.are_in_order(@hours)
+  claim typical.are_slots_of(@departures, @trips, :departures) and typical.are_in_order(@departures)
 
 pub fn Route.new(take name: Text, take stops: List<Stop>, take trips: List<Trip>) -> Route {
   require stops.size > 0 and trips.size > 0
@@ -21,19 +23,34 @@ pub fn Route.new(take name: Text, take stops: List<Stop>, take trips: List<Trip>
   claim is_permutation(result.trips, old trips)
 
   trips.sort_by(each_trip => each_trip.departure)
-  Route { hours: typical.hours_of(trips), name, stops, trips }
+  hours = typical.slots_of(trips, :hours)
+  departures = typical.slots_of(trips, :departures)
+  Route { name, stops, trips, hours, departures }
 }
 
-pub fn Route.hour_of(self, position: Size) -> Size {
+pub fn Route.slots(self, grouping: Grouping) -> [Slot] {
+  match grouping {
+    :hours => @hours
+    :departures => @departures
+  }
+}
+
+pub fn Route.slot_of(self, grouping: Grouping, position: Size) -> Size {
   require position < @trips.size
   claim never panics
-  claim typical.begins_in(@trips[position], @hours[result].days, @hours[result].hour)
-
-  prove every hour in @hours {
-    if typical.begins_in(@trips[position], hour.days, hour.hour) { hour.trips.has(position) }
+  claim {
+    slot = @slots(grouping)[result]
+    typical.begins_in(@trips[position], grouping, slot.days, slot.start)
   }
 
-  @hours.find_where(hour => hour.trips.has(position)) else panic("every trip is in an hour")
+  prove every slot in @slots(grouping) {
+    if typical.begins_in(@trips[position], grouping, slot.days, slot.start) {
+      slot.trips.has(position)
+    }
+  }
+
+  @slots(grouping).find_where(slot => slot.trips.has(position))
+    else panic("every trip is in a slot")
 }
 
 // The trip on the nearest date that has any, and on that date, the one nearest to this time.
@@ -58,19 +75,21 @@ pub fn Route.same_time_next_day(self, from: Size, step: Int) -> Size {
   if neighbor is some(found) { @nearest_trip(found.departure.date, here.time) } else { from }
 }
 
-pub fn Route.nearest_hour(self, days: Days, at: Int) -> Size {
-  @hours.find_min_by(hour => ((Int(hour.days) - Int(days)).abs(), (hour.hour - at).abs()))
-    else panic("a route has an hour")
+pub fn Route.nearest_slot(self, grouping: Grouping, days: Days, at: Int) -> Size {
+  @slots(grouping)
+      .find_min_by(slot => ((Int(slot.days) - Int(days)).abs(), (slot.start - at).abs()))
+    else panic("a route has a slot")
 }
 
 // Like `same_time_next_day`, but it moves among weekdays, Saturdays and Sundays.
-pub fn Route.same_hour_next_days(self, from: Size, step: Int) -> Size {
-  here = @hours[from]
+pub fn Route.same_slot_next_days(self, grouping: Grouping, from: Size, step: Int) -> Size {
+  slots = @slots(grouping)
+  here = slots[from]
   neighbor = if step > 0 {
-    @hours.first_where(hour => Int(hour.days) > Int(here.days))
+    slots.first_where(slot => Int(slot.days) > Int(here.days))
   } else {
-    @hours.last_where(hour => Int(hour.days) < Int(here.days))
+    slots.last_where(slot => Int(slot.days) < Int(here.days))
   }
 
-  if neighbor is some(found) { @nearest_hour(found.days, here.hour) } else { from }
+  if neighbor is some(found) { @nearest_slot(grouping, found.days, here.start) } else { from }
 }

@@ -1,4 +1,4 @@
-// Averages a route's trips into typical hours.
+// Averages a route's trips into typical hours and timetabled departures.
 import ./trip { Allowance, Departure, Load, Trip }
 
 pub table Days | title: Str {
@@ -7,8 +7,14 @@ pub table Days | title: Str {
   sundays      | "Sun"
 }
 
-// `trips` has the positions of all the trips that leave in this hour, including excluded ones.
-pub data Hour { days: Days, hour: Int, trips: List<Size> }
+pub table Grouping | seconds: Int {
+  hours            | 3600
+  departures       | 60
+}
+
+// An hour or a departure. `start` is its first second, and `trips` has the positions of all the
+// trips that begin in it, including excluded ones.
+pub data Slot { days: Days, start: Int, trips: List<Size> }
 
 // The loads of some trips on one leg, added up. Shifts in opposite directions don't cancel.
 pub data Tally { trips: Size = 0, people: Size = 0, shift: Size = 0 }
@@ -47,73 +53,87 @@ fn days_of(departure: Departure) -> Days {
   }
 }
 
-// A trip belongs to the hour in which it began.
-pub spec fn begins_in(one: Trip, days: Days, hour: Int) -> Bool {
+// The kind of day and the start of the slot that a trip belongs to.
+fn slot_key(one: Trip, grouping: Grouping) -> (Days, Int) {
+  (days_of(one.departure), one.departure.time - one.departure.time % grouping.seconds)
+}
+
+// A trip belongs to the hour in which it began, and to the departure for that minute.
+pub spec fn begins_in(one: Trip, grouping: Grouping, days: Days, start: Int) -> Bool {
+  is_at_that_time = match grouping {
+    :hours => start % 3600 == 0 and start <= one.departure.time < start + 3600
+    :departures => start % 60 == 0 and start <= one.departure.time < start + 60
+  }
+
   weekday = one.departure.date.weekday()
-  3600 * hour <= one.departure.time < 3600 * (hour + 1) and match days {
+  is_at_that_time and match days {
     :weekdays => weekday <= 5
     :saturdays => weekday == 6
     :sundays => weekday == 7
   }
 }
 
-pub spec fn trips_in(trips: [Trip], days: Days, hour: Int) -> [Trip] {
-  trips.filter(one => begins_in(one, days, hour))
+pub spec fn trips_in(trips: [Trip], grouping: Grouping, days: Days, start: Int) -> [Trip] {
+  trips.filter(one => begins_in(one, grouping, days, start))
 }
 
-// The positions of the trips that begin in this hour, each once.
-pub spec fn positions_in(trips: [Trip], days: Days, hour: Int) -> [Int] {
-  claim every at in result { 0 <= at < trips.size and begins_in(trips[at], days, hour) }
-  claim every at, one in trips {
-    if begins_in(one, days, hour) { result.has(at) }
+// The positions of the trips that begin in this slot, each once.
+pub spec fn positions_in(trips: [Trip], grouping: Grouping, days: Days, start: Int) -> [Int] {
+  claim every at in result {
+    0 <= at < trips.size and begins_in(trips[at], grouping, days, start)
   }
 
-  claim identical(result.map(at => trips[at]), trips_in(trips, days, hour))
+  claim every at, one in trips {
+    if begins_in(one, grouping, days, start) { result.has(at) }
+  }
+
+  claim identical(result.map(at => trips[at]), trips_in(trips, grouping, days, start))
 
   last = trips.last() else return []
-  before = positions_in(trips[..trips.size - 1], days, hour)
-  if begins_in(last, days, hour) { before + [trips.size - 1] } else { before }
+  before = positions_in(trips[..trips.size - 1], grouping, days, start)
+  if begins_in(last, grouping, days, start) { before + [trips.size - 1] } else { before }
 }
 
-// Each hour has all the trips that begin in it and no others, and no trip's hour is missing.
-pub spec fn are_hours_of(hours: [Hour], trips: [Trip]) -> Bool {
-  (every hour in hours {
-    hour.trips.size > 0 and hour.trips == positions_in(trips, hour.days, hour.hour)
-  }) and every one in trips { hours.any(hour => begins_in(one, hour.days, hour.hour)) }
+// Each slot has all the trips that begin in it and no others, and no trip's slot is missing.
+pub spec fn are_slots_of(slots: [Slot], trips: [Trip], grouping: Grouping) -> Bool {
+  (every slot in slots {
+    slot.trips.size > 0 and slot.trips == positions_in(trips, grouping, slot.days, slot.start)
+  })
+    and every one in trips {
+      slots.any(slot => begins_in(one, grouping, slot.days, slot.start))
+    }
 }
 
-// No hour comes twice, either.
-pub spec fn are_in_order(hours: [Hour]) -> Bool {
-  every at in 1..hours.size {
-    (Int(hours[at - 1].days), hours[at - 1].hour) < (Int(hours[at].days), hours[at].hour)
+// No slot comes twice, either.
+pub spec fn are_in_order(slots: [Slot]) -> Bool {
+  every at in 1..slots.size {
+    (Int(slots[at - 1].days), slots[at - 1].start) < (Int(slots[at].days), slots[at].start)
   }
 }
 
-// The hours in which any trip leaves: weekdays first, and each kind of day from morning to night.
-pub fn hours_of(trips: [Trip]) -> List<Hour> {
-  claim are_hours_of(result, trips)
+// The slots in which any trip leaves: weekdays first, and each kind of day from morning to night.
+pub fn slots_of(trips: [Trip], grouping: Grouping) -> List<Slot> {
+  claim are_slots_of(result, trips, grouping)
   claim are_in_order(result)
 
-  var by_hour = Map<(Days, Int), List<Size>>()
+  var by_slot = Map<(Days, Int), List<Size>>()
   for at, one in trips {
-    invariant every days: Days, hour: Int {
-      if by_hour.get((days, hour)) is some(positions) {
-        positions.size > 0 and positions == positions_in(trips[..at], days, hour)
+    invariant every days: Days, start: Int {
+      if by_slot.get((days, start)) is some(positions) {
+        positions.size > 0 and positions == positions_in(trips[..at], grouping, days, start)
       } else {
-        positions_in(trips[..at], days, hour).size == 0
+        positions_in(trips[..at], grouping, days, start).size == 0
       }
     }
 
-    invariant every done in trips[..at] {
-      by_hour.has((days_of(done.departure), done.departure.time / 3600))
-    }
+    invariant every done in trips[..at] { by_slot.has(slot_key(done, grouping)) }
 
-    by_hour.get_or_insert((days_of(one.departure), one.departure.time / 3600), []).push(at)
+    by_slot.get_or_insert(slot_key(one, grouping), []).push(at)
   }
 
-  var hours = by_hour.map((key, positions) => Hour { days: key.0, hour: key.1, trips: positions })
-  hours.sort_by(hour => (Int(hour.days), hour.hour))
-  hours
+  var slots = by_slot.map((key, positions) => Slot { days: key.0, start: key.1, trips: positions })
+  slots.sort_by(slot => (Int(slot.days), slot.start))
+  slots
 }
 
 // `total` adds up each of these trips that's usable and runs on the leg, and no others.

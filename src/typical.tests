@@ -17,18 +17,36 @@ test "trips are grouped by the kind of day and the hour in which they leave" {
   trips = [(1, 480), (2, 539), (2, 540), (6, 1500), (6, 480), (7, 480)].map(
     ((day, minute)) => trip_at(day, minute, [0], [0])
   )
-  expect hours_of(trips) == [
-    Hour { days: :weekdays, hour: 8, trips: [1, 4] },
-    Hour { days: :weekdays, hour: 9, trips: [2] },
-    Hour { days: :weekdays, hour: 25, trips: [3] },
-    Hour { days: :saturdays, hour: 8, trips: [5] },
-    Hour { days: :sundays, hour: 8, trips: [0] },
+  expect slots_of(trips, :hours) == [
+    Slot { days: :weekdays, start: 8 * 3600, trips: [1, 4] },
+    Slot { days: :weekdays, start: 9 * 3600, trips: [2] },
+    Slot { days: :weekdays, start: 25 * 3600, trips: [3] },
+    Slot { days: :saturdays, start: 8 * 3600, trips: [5] },
+    Slot { days: :sundays, start: 8 * 3600, trips: [0] },
   ]
 }
 
-test "every trip is in exactly one hour" (departures: List<(time.Day, u8)>) {
+test "a departure has the trips of one minute on one kind of day, whatever their seconds or labels" {
+  trips = [(2, 59, ""), (2, 60, "a"), (2, 60, "b"), (3, 119, ""), (3, 120, ""), (7, 60, "a")].map(
+    ((day, seconds, label)) => {
+      date = time.Date { year: 2026, month: 3, day }
+      Trip.new(Departure { date, time: seconds, label }, [0], Counts { ons: [0], offs: [0] })
+    }
+  )
+  expect slots_of(trips, :departures) == [
+    Slot { days: :weekdays, start: 0, trips: [0] },
+    Slot { days: :weekdays, start: 60, trips: [1, 2, 3] },
+    Slot { days: :weekdays, start: 120, trips: [4] },
+    Slot { days: :saturdays, start: 60, trips: [5] },
+  ]
+}
+
+test "every trip is in exactly one hour, and one departure" (
+  departures: List<(time.Day, u8)>,
+  grouping: Grouping,
+) {
   trips = departures.map(((day, step)) => trip_at(day, 10 * Int(step), [0], [0]))
-  expect hours_of(trips).flat_map(hour => hour.trips).sorted()
+  expect slots_of(trips, grouping).flat_map(slot => slot.trips).sorted()
     == List.filled_by(trips.size, at => Size(at))
 }
 

@@ -333,11 +333,11 @@ fn top_row(frame: tui.Frame, selected: Size) -> Int {
   selected - (cursor_line else panic("the cursor isn't on the screen"))
 }
 
-fn label_for(row: model.Row, is_hour: Bool, allowance: Int) -> Text {
+fn label_for(row: model.Row, is_slot: Bool, allowance: Int) -> Text {
   trip = row.trips[0]
   weekday = trip.date.weekday()
   hour = (trip.seconds / 3600).zero_pad(2)
-  if is_hour {
+  if is_slot {
     used = row.trips.count(one => one.percent_changed() <= allowance)
     days = ["Mon-Fri", "Sat    ", "Sun    "][max(weekday - 5, 0)]
     return "{days} {hour}:00" + "{used}/{row.trips.size} ".pad_start(10)
@@ -388,7 +388,7 @@ fn expect_landscape(frame: tui.Frame, state: App, rows: [model.Row], chosen: Cho
 
     row = rows[top + down]
     cells = row.cells[left..left + width]
-    label = label_for(row, state.zoom is :hours, chosen.allowance)
+    label = label_for(row, state.zoom is :slots, chosen.allowance)
     expect lines[4 + down].trim_end()
       == (label + cells.map(cell => text_for(cell, chosen)).join("")).trim_end()
 
@@ -472,8 +472,8 @@ fn expect_sheet(frame: tui.Frame, state: App, route: model.Route, is_excluded: B
   }
 }
 
-fn verdict_for(row: model.Row, is_hour: Bool, allowance: Int) -> Text {
-  if is_hour {
+fn verdict_for(row: model.Row, is_slot: Bool, allowance: Int) -> Text {
+  if is_slot {
     left_out = row.trips.count(trip => trip.percent_changed() > allowance)
     used = (row.trips.size - left_out).with_noun("trip", "trips")
     return "averages {used}, and leaves out {left_out}"
@@ -495,7 +495,7 @@ fn expect_caption(frame: tui.Frame, state: App, row: model.Row, chosen: Choices)
   (leg, verdict) = (screen.lines()[frame.rows - 4], screen.lines()[frame.rows - 3].trim_end())
   name = verdict.cut_text(": ").0
   expect verdict == tui.truncate(
-    "{name}: {verdict_for(row, state.zoom is :hours, chosen.allowance)}",
+    "{name}: {verdict_for(row, state.zoom is :slots, chosen.allowance)}",
     frame.columns,
   )
 
@@ -505,7 +505,7 @@ fn expect_caption(frame: tui.Frame, state: App, row: model.Row, chosen: Choices)
   }
 
   share = if cell.percent == 0 { "as counted" } else { "{cell.percent}% rests on corrections" }
-  source = if state.zoom is :hours {
+  source = if state.zoom is :slots {
     " over {cell.trips.with_noun("trip", "trips")}"
   } else {
     ", raw {row.trips[0].loads_after(state.route().stops[state.stop].sequence).1}"
@@ -525,7 +525,7 @@ fn expect_true_screens(text: Str, crowded: app.CrowdedLoad, typed: Str, size: (I
 
     route = routes[chosen.route]
     trips = route.trip_rows(chosen.allowance)
-    rows = if state.zoom is :hours { route.hour_rows(chosen.allowance) } else { trips }
+    rows = if state.zoom is :slots { route.hour_rows(chosen.allowance) } else { trips }
     screen = frame.text()
     expect screen.lines()[0].trim_end()
       == "Route {route.name} ({chosen.route + 1}/{routes.size})  "

@@ -1,7 +1,7 @@
 // How dates and times are written on the screen.
 import time
 import ./trip { Departure }
-import ./typical { Hour }
+import ./typical { Slot }
 
 const day_names = ["Mon", "Tue", "Wed", "Thu", "Fri", "Sat", "Sun"]
 
@@ -14,9 +14,7 @@ pub fn departure(when: Departure) -> Text {
 }
 
 // Such as "Mon-Fri 07:00", which always has the same width.
-pub fn hour(typical_hour: Hour) -> Text {
-  "{typical_hour.days.title.pad_end(7)} {clock(3600 * typical_hour.hour)}"
-}
+pub fn slot(shown: Slot) -> Text { "{shown.days.title.pad_end(7)} {clock(shown.start)}" }
 
 pub fn clock(seconds: Int) -> Text {
   "{(seconds / 3600).zero_pad(2)}:{(seconds / 60 % 60).zero_pad(2)}"
