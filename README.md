@@ -32,13 +32,21 @@ drawn in gray, and is left out of the averages.
 | Home, End, `g`, `G` | The first or last stop, or row |
 | `[` `]` | The same time on the day before or after |
 | Tab, Shift-Tab | The next or previous route |
-| `-` or Esc | Zoom out, to typical hours on weekdays, Saturdays and Sundays |
+| `-` or Esc | Zoom out, to typical hours or departures on weekdays, Saturdays and Sundays |
 | `+` or Enter | Zoom in, to one trip's raw and corrected figures |
+| `t` | Switch between hours and timetabled departures, or go from a trip to its departure |
 | `c` `C` | The next or previous crowded stretch |
 | `x` `X` | The next or previous excluded trip |
 | `v` | Color by load, or by the percentage that rests on corrections |
 | `<` `>` | Allow less or more correction |
 | `?`, `q` | Help, quit |
+
+## Departures and busy days
+
+A departure is all of a route's trips that begin in the same minute on the same kind of day
+(Mon-Fri, Sat or Sun), whatever their seconds or trip labels. **This needs timetabled times in the
+counts.** If they give the times at which the buses really left, the 07:10 is split over 07:10,
+07:11 and so on.
 
 ## The counts
 

@@ -33,6 +33,7 @@ pub type Action =
   | zoom_in
   | zoom_out
   | jump(Target, Direction)
+  | switch_grouping
   | switch_measure
   | allow(Direction)
 
@@ -145,6 +146,7 @@ pub fn App.act(edit self, action: Action) {
     :zoom_out => @zoom_out()
     :jump(:crowded, direction) => @jump_to_crowded(direction)
     :jump(:excluded, direction) => @jump_to_excluded(direction)
+    :switch_grouping => @switch_grouping()
     :switch_measure => @measure = if @measure is :loads { :corrections } else { :loads }
     :allow(direction) => @limits.allowance = (@limits.allowance + direction.step).clamp(0, 100)
   }
@@ -179,9 +181,22 @@ fn App.switch_route(edit self, direction: Direction) {
 fn App.zoom_out(edit self) {
   match @zoom {
     :one_trip => @zoom = :trips
-    :trips => (@zoom, @slot_index) = (:slots, @route().slot_of(@grouping, @trip_index))
+    :trips => @show_slot_of(@grouping, @trip_index)
     :slots => {}
   }
+}
+
+fn App.show_slot_of(edit self, grouping: Grouping, position: Size) {
+  (@zoom, @grouping, @slot_index) = (:slots, grouping, @route().slot_of(grouping, position))
+}
+
+fn App.switch_grouping(edit self) {
+  if @zoom is not :slots { return @show_slot_of(:departures, @trip_index) }
+
+  // An hour's first departure needn't have run on its first date.
+  first =
+    @slot().trips.min_by(at => @route().trips[at].departure.time) else panic("a slot has a trip")
+  @show_slot_of(if @grouping is :hours { :departures } else { :hours }, first)
 }
 
 fn App.zoom_in(edit self) {

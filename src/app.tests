@@ -57,6 +57,14 @@ test "among hours, the next day is the next kind of day, and another route keeps
   expect after([:zoom_out, :down(1), :route(:forward)]).slot().start == 8 * 3600
 }
 
+test "among departures, the next day and another route keep the nearest minute" {
+  expect after([:switch_grouping, :day(:forward)]).slot().days == :saturdays
+  expect after([:switch_grouping, :day(:forward), :day(:back)]).slot().start == 8 * 3600 + 600
+
+  // 07:40 is nearer to 08:00 than to the 07:00 in its own hour.
+  expect after([:down(1), :switch_grouping, :route(:forward)]).slot().start == 8 * 3600
+}
+
 test "within one trip, down moves along its stops and across moves to other trips" {
   expect cursor_after([:zoom_in, :down(2), :across(:forward)]) == (1, 2)
   expect cursor_after([:zoom_in, :end_of_rows(:forward)]) == (0, 4)
@@ -146,17 +154,28 @@ fn peaks_in(rows: [model.Row], crowded: Int) -> List<(Size, Size)> {
   peaks
 }
 
-fn rows_of(route: model.Route, zoom: Zoom, allowance: Allowance) -> List<model.Row> {
-  if zoom is :slots { route.hour_rows(allowance) } else { route.trip_rows(allowance) }
+fn App.summarize(edit self, summary: model.Summary) {
+  @grouping = if summary.by_departure { :departures } else { :hours }
 }
 
-test "in a whole month, c and C go round every crowded stretch in order, among trips or hours" {
+fn rows_of(
+  route: model.Route,
+  zoom: Zoom,
+  summary: model.Summary,
+  allowance: Allowance,
+) -> List<model.Row> {
+  if zoom is :slots { route.slot_rows(summary, allowance) } else { route.trip_rows(allowance) }
+}
+
+test "in a whole month, c and C go round every crowded stretch in order, among trips or slots" {
   text = sample.month()
   zoom = each(Zoom.trips, Zoom.slots)
   crowded = if zoom is :slots { 20 } else { 35 }
   var state = app_of(text, crowded)
+  summary = model.Summary { by_departure: zoom is :slots and each(false, true) }
   state.zoom = zoom
-  peaks = peaks_in(rows_of(model.routes_in(text)[0], zoom, 10), crowded)
+  state.summarize(summary)
+  peaks = peaks_in(rows_of(model.routes_in(text)[0], zoom, summary, 10), crowded)
   expect peaks.size > 2
 
   // Some trip has a second stretch.
@@ -211,13 +230,15 @@ fn expect_jump(take state: App, rows: [model.Row], target: Target, direction: Di
 test "from any cell, a jump lands on the nearest target in its direction" (
   seed: u64,
   allowance: Allowance,
+  summary: model.Summary,
 ) {
   text = model.drawn_survey(seed)
   var state = app_of(text, crowded: 40)
   state.limits.allowance = allowance % 25
+  state.summarize(summary)
   for route in model.routes_in(text) {
     for zoom in Zoom.all {
-      rows = rows_of(route, zoom, state.limits.allowance)
+      rows = rows_of(route, zoom, summary, state.limits.allowance)
       state.zoom = zoom
       for cell in 0..rows.size * route.sequences.size {
         state.select_row(cell / route.sequences.size)
@@ -233,36 +254,64 @@ test "from any cell, a jump lands on the nearest target in its direction" (
   }
 }
 
-test "among hours, x and X open the nearest hour that left a trip out, wherever she was before" (
+test "among slots, x and X open the nearest one that left a trip out, wherever she was before" (
   seed: u64,
   direction: Direction,
+  summary: model.Summary,
 ) {
   text = model.drawn_survey(seed)
   route = model.routes_in(text)[0]
-  hours = route.hour_rows(10)
-  left_out = hours.map(hour => {
-    route.trips.find_where(trip => trip.percent_changed() > 10 and hour.trips.has(trip))
+  slots = route.slot_rows(summary, 10)
+  left_out = slots.map(slot => {
+    route.trips.find_where(trip => trip.percent_changed() > 10 and slot.trips.has(trip))
   })
 
   for row, trip in route.trips {
     var zoomed_out = app_of(text)
+    zoomed_out.summarize(summary)
     for action in [Action.down(i32(row)), :zoom_out] { zoomed_out.act(action) }
-    expect hours[zoomed_out.row()].trips.has(trip)
+    expect slots[zoomed_out.row()].trips.has(trip)
 
-    for hour in 0..hours.size {
+    for slot in 0..slots.size {
       var state = copy zoomed_out
-      state.select_row(hour)
+      state.select_row(slot)
       state.act(:jump(:excluded, direction))
-      ahead = List.filled_by(hours.size, steps => hour + steps * direction.step)
-      if ahead.filter_map(at => left_out[at.floor_mod(hours.size)]).first() is some(expected) {
+      ahead = List.filled_by(slots.size, steps => slot + steps * direction.step)
+      if ahead.filter_map(at => left_out[at.floor_mod(slots.size)]).first() is some(expected) {
         excluded = excluded_in(route.trip_rows(10), 0)
         position = excluded.count(place => place.0 <= expected)
         expect state.zoom == :trips and state.row() == expected
         expect state.notice == "Excluded trip {position} of {excluded.size}"
       } else {
-        expect state.zoom == :slots and state.row() == hour
+        expect state.zoom == :slots and state.row() == slot
       }
     }
+  }
+}
+
+test "t goes from a trip to its departure, then to its hour, and then to that hour's first" (
+  seed: u64,
+  is_in_one_trip: Bool,
+) {
+  text = model.drawn_survey(seed)
+  route = model.routes_in(text)[0]
+  hours = route.slot_rows(model.Summary {}, 10)
+  departures = route.slot_rows(model.Summary { by_departure: true }, 10)
+  for row, trip in route.trips {
+    var state = app_of(text)
+    for action in [Action.down(i32(row)), :end_of_route(:forward)] { state.act(action) }
+    if is_in_one_trip { state.act(:zoom_in) }
+
+    state.act(:switch_grouping)
+    expect state.grouping == :departures and departures[state.row()].trips.has(trip)
+
+    state.act(:switch_grouping)
+    hour = hours[state.row()]
+    expect state.grouping == :hours and hour.trips.has(trip)
+
+    state.act(:switch_grouping)
+    expect departures.find_where(departure => hour.trips.has(departure.trips[0])) == state.row()
+    expect state.zoom == :slots and state.stop == route.sequences.size - 1
   }
 }
 

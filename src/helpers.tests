@@ -1,4 +1,4 @@
-// A small survey that the tests of the app and its screens share.
+// Small surveys that the tests of the app and its screens share.
 import ./app { App, CrowdedLoad, Limits }
 import ./survey { Survey }
 
@@ -31,4 +31,29 @@ pub fn small_app() -> App {
   }
 
   app_of(text)
+}
+
+// Three departures of route 7. Wednesday's trip needs 4% changed, Friday's 13% and Saturday's 34%.
+pub fn timetabled_counts() -> Text {
+  visits = [
+    ("02,07:10", ["30,0", "0,10", "0,20"]),
+    ("02,07:40", ["", "8,0", "0,8"]),
+    ("03,07:10", ["60,0", "0,20", "0,40"]),
+    ("04,07:10", ["50,0", "0,27", "0,27"]),
+    ("05,07:10", ["52,0", "0,22", "0,30"]),
+    ("06,07:10", ["90,0", "0,30", "0,40"]),
+    ("07,07:10", ["20,0", "0,5", "0,5"]),
+    ("09,07:10", ["40,0", "15,0", "0,55"]),
+    ("10,07:10", ["35,0", "0,10", "0,25"]),
+    ("11,07:10:30", ["45,0", "0,10", "0,35"]),
+  ]
+
+  var text = "route,date,departure,sequence,stop,on,off\n"
+  for (departure, counts) in visits {
+    for at, stop in ["1,Depot", "2,Mill", "3,Quay"] {
+      if not counts[at].is_empty() { text.add("7,2026-03-{departure},{stop},{counts[at]}\n") }
+    }
+  }
+
+  text
 }

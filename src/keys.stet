@@ -10,8 +10,9 @@ pub const help: List<(Text, Text)> = [
   ("Home End, g G", "the first or last stop, or row"),
   ("[ ]", "the same time on the day before or after"),
   ("Tab, Shift-Tab", "the next or previous route"),
-  ("- or Esc", "zoom out, to typical hours"),
+  ("- or Esc", "zoom out, to typical hours or departures"),
   ("+ or Enter", "zoom in, to one trip's figures"),
+  ("t", "switch between hours and timetabled departures"),
   ("c C", "the next or previous crowded stretch"),
   ("x X", "the next or previous excluded trip"),
   ("v", "color by load, or by what rests on corrections"),
@@ -43,6 +44,7 @@ pub fn action_for(key: Key, mods: tui.Mods, page: i32) -> Action? {
     :char('C') => :jump(:crowded, :back)
     :char('x') => :jump(:excluded, :forward)
     :char('X') => :jump(:excluded, :back)
+    :char('t') => :switch_grouping
     :char('v') => :switch_measure
     :char('<') => :allow(:back)
     :char('>') => :allow(:forward)

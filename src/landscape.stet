@@ -70,7 +70,7 @@ fn draw_heading(edit frame: Frame, state: App, stops: Window) {
 
   frame.put(0, 0, "Stops {stops.first + 1}-{stops.end} of {names.size}", palette.muted)
   (noun, figure) = if state.zoom is :slots {
-    ("Hour", "trips used")
+    (state.grouping.title, "trips used")
   } else {
     ("Trip", "correction")
   }

@@ -7,7 +7,7 @@ import ./balance { Counts }
 // Made-up counts for two routes, in the sample's columns and in no order. They have short trips,
 // skipped stops, buses that leave together, and counts that are right, nearly right or far off.
 pub fn drawn_survey(seed: u64) -> Text {
-  times = ["07:00", "07:30", "07:59:59", "08:00", "25:10"]
+  times = ["07:00", "07:00:59", "07:01", "07:30", "07:59:59", "08:00", "25:10"]
   var rng = random.new(seed), rows = List<Text>()
   for bus in 0..rng.between(1, 14) {
     direction = if rng.chance(0.8) { "out" } else { "back" }
@@ -99,7 +99,7 @@ pub fn Trip.loads_after(self, sequence: Int) -> (Int, Int) {
 // `percent` is how much of the load rests on corrections.
 pub data Cell { load: Int, percent: Int, trips: Size }
 
-// `trips` has a row's one trip, or all those of its hour.
+// `trips` has a row's one trip, or all those of its hour or departure.
 pub data Row { trips: List<Trip>, is_excluded: Bool, cells: List<Cell?> }
 
 fn average(trips: [Trip], sequence: Int) -> Cell? {
@@ -125,12 +125,16 @@ pub fn Route.trip_rows(self, allowance: Int) -> List<Row> {
   })
 }
 
-pub fn Route.hour_rows(self, allowance: Int) -> List<Row> {
+// What the zoomed-out rows show.
+pub data Summary { by_departure: Bool = false }
+
+pub fn Route.slot_rows(self, summary: Summary, allowance: Int) -> List<Row> {
+  seconds = if summary.by_departure { 60 } else { 3600 }
   var rows = List<Row>()
   for (first_day, last_day) in [(1, 5), (6, 6), (7, 7)] {
-    for hour in 0..48 {
+    for period in Set.of(@trips.map(trip => trip.seconds / seconds)).keys().sorted() {
       trips = @trips.filter(trip => {
-        trip.seconds / 3600 == hour and first_day <= trip.date.weekday() <= last_day
+        trip.seconds / seconds == period and first_day <= trip.date.weekday() <= last_day
       })
 
       if trips.is_empty() { continue }

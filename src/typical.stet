@@ -7,9 +7,9 @@ pub table Days | title: Str {
   sundays      | "Sun"
 }
 
-pub table Grouping | seconds: Int {
-  hours            | 3600
-  departures       | 60
+pub table Grouping | title: Str  | seconds: Int {
+  hours            | "Hour"      | 3600
+  departures       | "Departure" | 60
 }
 
 // An hour or a departure. `start` is its first second, and `trips` has the positions of all the

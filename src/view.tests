@@ -1,6 +1,6 @@
 // A Session runs the view with no terminal.
 import time
-import ./helpers { app_of, small_app }
+import ./helpers { app_of, small_app, timetabled_counts }
 import ./model
 import ./sample
 
@@ -273,7 +273,33 @@ test "each key does what the help says" {
   expect lines_after("\r") == lines_after("+") and lines_after("\x1b") == lines_after("-")
 }
 
-const all_keys = "hjklgG[]\t +-cCxXv<>?"
+fn timetable_frame(typed: Str) -> tui.Frame {
+  var state = app_of(timetabled_counts()), session = ui.Session.new((80, 24))
+  session.send_keys(typed, uses_alt: false)
+  render(edit session, edit state)
+}
+
+fn timetable_lines(typed: Str) -> List<Text> {
+  timetable_frame(typed).text().lines().map(line => Text(line.trim_end()))
+}
+
+test "t shows a row for each departure" {
+  expect timetable_lines("t")[2..8].join("\n").trim_end() == """
+    Departure 1 of 3           ┌Mill
+                trips used         ┌Quay
+    Mon-Fri 07:10      7/8  45▁ 33▁  ·
+    Mon-Fri 07:40      1/1   ·   8   ·
+    Sat     07:10      0/1   ·   ·   ·
+    """
+  expect timetable_lines("t").has("Mon-Fri 07:10: averages 7 trips, and leaves out 1")
+}
+
+test "zooming out returns to hours or departures, whichever she used last" {
+  expect timetable_lines("t+-") == timetable_lines("t")
+  expect timetable_lines("tt+-") == timetable_lines("-")
+}
+
+const all_keys = "hjklgG[]\t +-cCxXtv<>?"
 
 test "any keys can be typed on a screen of any size" (choices: List<u8>, columns: u8, rows: u8) {
   var typed = Text()
@@ -304,20 +330,26 @@ test "any survey can be explored" (
 test "the highest limit for crowding can be drawn at every zoom" {
   text = "route,date,departure,sequence,stop,on,off\n7,2026-03-02,8:00,1,A,9,0\n7,2026-03-02,8:00,2,B,0,8"
   var state = app_of(text, Int.max_value()), session = ui.Session.new((80, 24))
-  session.send_keys(each("c", "-c", "+c"))
+  session.send_keys(each("c", "-c", "tc", "+c"))
   expect render(edit session, edit state).text().contains("Nothing here is crowded")
 }
 
 // The tests below compare the screen with what ./model works out from the file.
 
 // What the keys so far should have chosen.
-type Choices { route: Size = 0, allowance: Int = 10, shows_corrections: Bool = false }
+type Choices {
+  route: Size = 0,
+  allowance: Int = 10,
+  shows_corrections: Bool = false,
+  summary: model.Summary = model.Summary {},
+}
 
-fn Choices.follow(edit self, key: Str, route_count: Size) {
+fn Choices.follow(edit self, key: Str, route_count: Size, is_zoomed_out: Bool) {
   match key {
     "\t" => @route = (@route + 1) % route_count
     "<" => @allowance = max(@allowance - 1, 0)
     ">" => @allowance = min(@allowance + 1, 100)
+    "t" => @summary.by_departure = not (is_zoomed_out and @summary.by_departure)
     "v" => @shows_corrections = not @shows_corrections
     else => {}
   }
@@ -333,20 +365,22 @@ fn top_row(frame: tui.Frame, selected: Size) -> Int {
   selected - (cursor_line else panic("the cursor isn't on the screen"))
 }
 
-fn label_for(row: model.Row, is_slot: Bool, allowance: Int) -> Text {
+fn label_for(row: model.Row, is_slot: Bool, chosen: Choices) -> Text {
   trip = row.trips[0]
   weekday = trip.date.weekday()
   hour = (trip.seconds / 3600).zero_pad(2)
+  minute = (trip.seconds % 3600 / 60).zero_pad(2)
   if is_slot {
-    used = row.trips.count(one => one.percent_changed() <= allowance)
+    used = row.trips.count(one => one.percent_changed() <= chosen.allowance)
     days = ["Mon-Fri", "Sat    ", "Sun    "][max(weekday - 5, 0)]
-    return "{days} {hour}:00" + "{used}/{row.trips.size} ".pad_start(10)
+    start = if chosen.summary.by_departure { "{hour}:{minute}" } else { "{hour}:00" }
+    return "{days} {start}" + "{used}/{row.trips.size} ".pad_start(10)
   }
 
   day = "MonTueWedThuFriSatSun"[3 * weekday - 3..3 * weekday] + "{trip.date.day}".pad_start(3)
   mark = if row.is_excluded { "✗" } else { " " }
   percent = if trip.percent_changed() > 0 { "{trip.percent_changed()}%" } else { "" }
-  "{day} Mar {hour}:{(trip.seconds % 3600 / 60).zero_pad(2)} {mark}{percent.pad_start(4)} "
+  "{day} Mar {hour}:{minute} {mark}{percent.pad_start(4)} "
 }
 
 fn text_for(cell: model.Cell?, chosen: Choices) -> Text {
@@ -388,7 +422,7 @@ fn expect_landscape(frame: tui.Frame, state: App, rows: [model.Row], chosen: Cho
 
     row = rows[top + down]
     cells = row.cells[left..left + width]
-    label = label_for(row, state.zoom is :slots, chosen.allowance)
+    label = label_for(row, state.zoom is :slots, chosen)
     expect lines[4 + down].trim_end()
       == (label + cells.map(cell => text_for(cell, chosen)).join("")).trim_end()
 
@@ -520,12 +554,17 @@ fn expect_true_screens(text: Str, crowded: app.CrowdedLoad, typed: Str, size: (I
   var state = app_of(text, crowded), session = ui.Session.new(size), chosen = Choices {}
   for at in 0..typed.size {
     session.send_keys(typed[at..at + 1])
-    chosen.follow(typed[at..at + 1], routes.size)
+    chosen.follow(typed[at..at + 1], routes.size, state.zoom is :slots)
     frame = render(edit session, edit state)
 
     route = routes[chosen.route]
     trips = route.trip_rows(chosen.allowance)
-    rows = if state.zoom is :slots { route.hour_rows(chosen.allowance) } else { trips }
+    rows = if state.zoom is :slots {
+      route.slot_rows(chosen.summary, chosen.allowance)
+    } else {
+      trips
+    }
+
     screen = frame.text()
     expect screen.lines()[0].trim_end()
       == "Route {route.name} ({chosen.route + 1}/{routes.size})  "
@@ -545,16 +584,16 @@ type Presses = List<u8> where it.size <= 20
 
 test "after any keys, the screen agrees with the counts in the file" (seed: u64, presses: Presses) {
   var typed = Text()
-  for press in presses { typed.push("hjklgG[]\t+-cCxXv<>"[press % 18]) }
+  for press in presses { typed.push("hjklgG[]\t+-cCxXtv<>"[press % 19]) }
 
   // Whatever was drawn, it ends by visiting each zoom. The small screen has to pan both ways.
   for size in [(80, 24), (51, 12)] {
-    expect_true_screens(model.drawn_survey(seed), 40, typed + "--l<+jv+j", size)
+    expect_true_screens(model.drawn_survey(seed), 40, typed + "--l<+jv+jtjt", size)
   }
 }
 
 test "the sample month's screens agree with its counts" {
-  expect_true_screens(sample.month(), 50, "c]x+X--cv<G\tv+C", (100, 60))
+  expect_true_screens(sample.month(), 50, "c]x+X--cv<G\tv+Ctc]\tx", (100, 60))
 }
 
 test "going down the landscape shows every trip, whatever is excluded" (seed: u64) {
@@ -564,7 +603,7 @@ test "going down the landscape shows every trip, whatever is excluded" (seed: u6
   for at, trip in trips {
     screen = render(edit session, edit state).text()
     expect screen.contains("Trip {at + 1} of {trips.size}")
-    expect screen.contains(label_for(trip, false, 10))
+    expect screen.contains(label_for(trip, false, Choices {}))
     session.send_keys("j")
   }
 }
