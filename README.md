@@ -35,6 +35,7 @@ drawn in gray, and is left out of the averages.
 | `-` or Esc | Zoom out, to typical hours or departures on weekdays, Saturdays and Sundays |
 | `+` or Enter | Zoom in, to one trip's raw and corrected figures |
 | `t` | Switch between hours and timetabled departures, or go from a trip to its departure |
+| `b` | Switch hours and departures between the average and the busy-day load |
 | `c` `C` | The next or previous crowded stretch |
 | `x` `X` | The next or previous excluded trip |
 | `v` | Color by load, or by the percentage that rests on corrections |
@@ -47,6 +48,11 @@ A departure is all of a route's trips that begin in the same minute on the same 
 (Mon-Fri, Sat or Sun), whatever their seconds or trip labels. **This needs timetabled times in the
 counts.** If they give the times at which the buses really left, the 07:10 is split over 07:10,
 07:11 and so on.
+
+The busy-day load is the smallest that at least 85% of the row's usable trips on that leg are at or
+under. Its trip is the earliest with exactly that load. The bar and `v` give that trip's share that
+rests on corrections, the caption names it, and zooming in selects it. Colors, `c` and `C` go by the
+load that's chosen, which is named above the rows.
 
 ## The counts
 

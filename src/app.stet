@@ -1,4 +1,5 @@
 // What the analyst is looking at, and how she can change that. It knows nothing about the screen.
+import ./busy_day
 import ./jumps { Place }
 import ./route { Route }
 import ./trip { Allowance, Trip }
@@ -18,6 +19,12 @@ pub type Zoom = slots | trips | one_trip
 // What the landscape's figures and colors stand for.
 pub type Measure = loads | corrections
 
+// The load that stands for all of a slot's trips.
+pub table Statistic | title: Str {
+  average           | "Average"
+  busy_day          | "Busy day"
+}
+
 pub table Target | title: Str        | absence: Str {
   crowded        | "Crowded stretch" | "Nothing here is crowded"
   excluded       | "Excluded trip"   | "No trip on this route is excluded"
@@ -34,6 +41,7 @@ pub type Action =
   | zoom_out
   | jump(Target, Direction)
   | switch_grouping
+  | switch_statistic
   | switch_measure
   | allow(Direction)
 
@@ -45,6 +53,7 @@ pub type App {
   pub readonly route_index: Size = 0,
   pub readonly zoom: Zoom = :trips,
   pub readonly grouping: Grouping = :hours,
+  pub readonly statistic: Statistic = :average,
   pub readonly measure: Measure = :loads,
   // The trip is remembered while she looks at slots, so that zooming back in can return to it.
   trip_index: Size = 0,
@@ -94,6 +103,12 @@ pub fn App.usable_count(self, slot: Slot) -> Size {
   slot.trips.count(at => @route().trips[at].is_usable(@limits.allowance))
 }
 
+// The trip whose load a slot's cell shows. It's none for an average or an empty cell.
+pub fn App.busy_day_trip(self, row: Size, stop: Size) -> Size? {
+  if @statistic is :average { return none }
+  busy_day.find_trip(@route().trips, @slots()[row].trips, stop, @limits.allowance)
+}
+
 // The load leaving a stop in one row, or none if there's nothing to show there.
 pub fn App.cell(self, row: Size, stop: Size) -> Tally? {
   // Among trips, it's that trip's own load, whether or not it's excluded.
@@ -109,18 +124,37 @@ pub fn App.cell(self, row: Size, stop: Size) -> Tally? {
     }
   }
 
-  // Among slots, it adds up all of that slot's usable trips and no others, under the allowance
-  // that's in force. It's none only if there aren't any.
-  claim if @zoom is :slots {
+  // An average adds up all of that slot's usable trips and no others, under the allowance that's in
+  // force. It's none only if there aren't any.
+  claim if @zoom is :slots and @statistic is :average {
     slot = @slots()[row]
     in_slot = typical.trips_in(@route().trips, @grouping, slot.days, slot.start)
     typical.is_tally_of(result else Tally {}, in_slot, stop, @limits.allowance)
+  }
+
+  // A busy day has the figures of one of those trips.
+  claim if @zoom is :slots and @statistic is :busy_day {
+    slot = @slots()[row]
+    in_slot = typical.trips_in(@route().trips, @grouping, slot.days, slot.start)
+    if result is some(total) {
+      total.trips == 1 and any busy in @route().trips {
+        busy_day.is_trip_of(busy, in_slot, stop, @limits.allowance)
+          and total.people == busy.corrected_load(stop)
+          and total.shift == busy.shift(stop)
+      }
+    } else {
+      typical.usable_on(in_slot, stop, @limits.allowance).size == 0
+    }
   }
 
   claim if result is some(total) { total.trips > 0 }
 
   trips = @route().trips
   if @zoom is not :slots { return Tally.of(try trips[row].load_leaving(stop)) }
+  if @statistic is :busy_day {
+    return Tally.of(try trips[try @busy_day_trip(row, stop)].load_leaving(stop))
+  }
+
   total = typical.tally(trips, @slots()[row].trips, stop, @limits.allowance)
   if total.trips > 0 { total } else { none }
 }
@@ -129,6 +163,8 @@ pub fn App.act(edit self, action: Action) {
   // Looking never changes the counts, and only the keys for it change the allowance.
   claim identical(@routes, old @routes)
   claim action is :allow(_) or @limits == old @limits
+
+  if action is :switch_statistic and @zoom is not :slots { return }
 
   @notice.clear()
   match action {
@@ -147,6 +183,7 @@ pub fn App.act(edit self, action: Action) {
     :jump(:crowded, direction) => @jump_to_crowded(direction)
     :jump(:excluded, direction) => @jump_to_excluded(direction)
     :switch_grouping => @switch_grouping()
+    :switch_statistic => @statistic = if @statistic is :average { :busy_day } else { :average }
     :switch_measure => @measure = if @measure is :loads { :corrections } else { :loads }
     :allow(direction) => @limits.allowance = (@limits.allowance + direction.step).clamp(0, 100)
   }
@@ -200,7 +237,9 @@ fn App.switch_grouping(edit self) {
 }
 
 fn App.zoom_in(edit self) {
-  if @zoom is :slots and not @slot().trips.has(@trip_index) {
+  if @zoom is :slots and @busy_day_trip(@slot_index, @stop) is some(busy) {
+    @trip_index = busy
+  } else if @zoom is :slots and not @slot().trips.has(@trip_index) {
     @trip_index = @fullest_trip_in_slot()
   }
 
@@ -225,8 +264,8 @@ fn App.loads_in(self, row: Size) -> List<Size> {
   List.filled_by(@route().stops.size, stop => @cell(row, stop)?.load() else 0)
 }
 
-// Among slots this finds crowded averages. An excluded trip's loads can't be trusted, so it's never
-// called crowded.
+// Among slots this goes by the chosen statistic. An excluded trip's loads can't be trusted, so it's
+// never called crowded.
 fn App.crowded_places(self) -> List<Place> {
   claim every at in 1..result.size { result[at - 1] < result[at] }
   claim every place in result { place.row < @row_count() and not @is_excluded(place.row) }

@@ -156,6 +156,7 @@ fn peaks_in(rows: [model.Row], crowded: Int) -> List<(Size, Size)> {
 
 fn App.summarize(edit self, summary: model.Summary) {
   @grouping = if summary.by_departure { :departures } else { :hours }
+  @statistic = if summary.by_busy_day { :busy_day } else { :average }
 }
 
 fn rows_of(
@@ -172,7 +173,11 @@ test "in a whole month, c and C go round every crowded stretch in order, among t
   zoom = each(Zoom.trips, Zoom.slots)
   crowded = if zoom is :slots { 20 } else { 35 }
   var state = app_of(text, crowded)
-  summary = model.Summary { by_departure: zoom is :slots and each(false, true) }
+  summary = model.Summary {
+    by_departure: zoom is :slots and each(false, true),
+    by_busy_day: zoom is :slots and each(false, true),
+  }
+
   state.zoom = zoom
   state.summarize(summary)
   peaks = peaks_in(rows_of(model.routes_in(text)[0], zoom, summary, 10), crowded)
@@ -312,6 +317,30 @@ test "t goes from a trip to its departure, then to its hour, and then to that ho
     state.act(:switch_grouping)
     expect departures.find_where(departure => hour.trips.has(departure.trips[0])) == state.row()
     expect state.zoom == :slots and state.stop == route.sequences.size - 1
+  }
+}
+
+test "zooming in selects a busy day's trip, and from an empty cell, the trip that an average would" (
+  seed: u64,
+  by_departure: Bool,
+) {
+  text = model.drawn_survey(seed)
+  route = model.routes_in(text)[0]
+  summary = model.Summary { by_departure, by_busy_day: true }
+  var zoomed_out = app_of(text)
+  zoomed_out.summarize(summary)
+  zoomed_out.zoom = :slots
+  for row, slot in route.slot_rows(summary, 10) {
+    for stop, cell in slot.cells {
+      for remembered in 0..route.trips.size {
+        var state = App { ..zoomed_out, slot_index: row, stop, trip_index: remembered }
+        var averaged = App { ..state, statistic: :average }
+        state.act(:zoom_in)
+        averaged.act(:zoom_in)
+        expect state.zoom == :trips and state.stop == stop
+        expect route.trips[state.row()] == (cell?.busy_trip else route.trips[averaged.row()])
+      }
+    }
   }
 }
 

@@ -30,6 +30,11 @@ pub fn leg(state: App) -> List<Run> {
 fn load_in_words(state: App) -> Text {
   if state.zoom is :slots {
     total = state.cell(state.row(), state.stop) else return "No usable trip runs here"
+    if state.busy_day_trip(state.row(), state.stop) is some(busy) {
+      when = words.date_and_time(state.route().trips[busy].departure)
+      return "{total.load()} aboard on {when}, {share_in_words(total)}"
+    }
+
     over = total.trips.with_noun("trip", "trips")
     return "{total.load()} aboard over {over}, {share_in_words(total)}"
   }
@@ -49,15 +54,16 @@ pub fn row(state: App, columns: Size) -> List<Run> {
 fn slot_in_words(state: App) -> List<Run> {
   used = state.usable_count(state.slot())
   excluded = state.slot().trips.size - used
+  verb = if state.statistic is :average { "averages" } else { "takes the busy-day load of" }
   [
     Run { text: words.slot(state.slot()).words().list().join(" "), style: palette.strong },
-    Run { text: ": averages {used.with_noun("trip", "trips")}, and leaves out {excluded}" },
+    Run { text: ": {verb} {used.with_noun("trip", "trips")}, and leaves out {excluded}" },
   ]
 }
 
 fn trip_in_words(state: App, columns: Size) -> List<Run> {
   shown = state.trip()
-  name = "{shown.departure.date} {words.clock(shown.departure.time)} {shown.departure.label}"
+  name = "{words.date_and_time(shown.departure)} {shown.departure.label}"
   size =
     "{shown.people_changed} of {shown.people_counted} ons and offs ({shown.percent_changed()}%)"
   verdict = if state.is_excluded(state.row()) {

@@ -13,6 +13,7 @@ pub const help: List<(Text, Text)> = [
   ("- or Esc", "zoom out, to typical hours or departures"),
   ("+ or Enter", "zoom in, to one trip's figures"),
   ("t", "switch between hours and timetabled departures"),
+  ("b", "switch those between average and busy-day loads"),
   ("c C", "the next or previous crowded stretch"),
   ("x X", "the next or previous excluded trip"),
   ("v", "color by load, or by what rests on corrections"),
@@ -45,6 +46,7 @@ pub fn action_for(key: Key, mods: tui.Mods, page: i32) -> Action? {
     :char('x') => :jump(:excluded, :forward)
     :char('X') => :jump(:excluded, :back)
     :char('t') => :switch_grouping
+    :char('b') => :switch_statistic
     :char('v') => :switch_measure
     :char('<') => :allow(:back)
     :char('>') => :allow(:forward)

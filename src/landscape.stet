@@ -77,6 +77,7 @@ fn draw_heading(edit frame: Frame, state: App, stops: Window) {
 
   frame.put(0, 1, "{noun} {state.row() + 1} of {state.row_count()}", palette.muted)
   frame.put(0, 2, figure.pad_start(label_width - 1), palette.muted)
+  if state.zoom is :slots { frame.put(0, 2, state.statistic.title, palette.strong) }
 }
 
 fn draw_trip_label(edit frame: Frame, y: Int, state: App, row: Size) {

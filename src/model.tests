@@ -34,7 +34,7 @@ pub fn drawn_survey(seed: u64) -> Text {
 }
 
 pub data Visit { sequence: Int, on: Size, off: Size, new_on: Size = 0, new_off: Size = 0 }
-pub data Trip { date: time.Date, seconds: Int, visits: List<Visit> }
+pub data Trip { date: time.Date, seconds: Int, label: Text, visits: List<Visit> }
 pub data Route { name: Text, sequences: List<Int>, trips: List<Trip> }
 
 fn number(text: Str) -> Size { Size(text.to_int() else panic("{text} isn't a number")) }
@@ -58,6 +58,7 @@ pub fn routes_in(text: Str) -> List<Route> {
     trips: trips.entry_list().sorted_by(trip => trip.key).map(trip => Trip {
       date: time.Date.parse(trip.key.0) else panic("it isn't a date"),
       seconds: trip.key.1,
+      label: trip.key.2,
       visits: corrected(trip.value.sorted_by(visit => visit.sequence)),
     }),
   })
@@ -96,8 +97,9 @@ pub fn Trip.loads_after(self, sequence: Int) -> (Int, Int) {
   (done.sum(visit => visit.new_on - visit.new_off), done.sum(visit => visit.on - visit.off))
 }
 
-// `percent` is how much of the load rests on corrections.
-pub data Cell { load: Int, percent: Int, trips: Size }
+// `percent` is how much of the load rests on corrections. A busy-day load has the trip that carried
+// it.
+pub data Cell { load: Int, percent: Int, trips: Size, busy_trip: Trip? = none }
 
 // `trips` has a row's one trip, or all those of its hour or departure.
 pub data Row { trips: List<Trip>, is_excluded: Bool, cells: List<Cell?> }
@@ -117,6 +119,15 @@ fn average(trips: [Trip], sequence: Int) -> Cell? {
   }
 }
 
+// Counts up from 0, until at least 85% of the trips are at or under the load.
+fn busy_day(trips: [Trip], sequence: Int) -> Cell? {
+  cells = trips.filter_map(trip => average([trip], sequence)
+    .map(cell => Cell { ..cell, busy_trip: trip }))
+  var load = 0
+  while 100 * cells.count(cell => cell.load <= load) < 85 * cells.size { load += 1 }
+  cells.first_where(cell => cell.load == load)
+}
+
 pub fn Route.trip_rows(self, allowance: Int) -> List<Row> {
   @trips.map(trip => Row {
     trips: [trip],
@@ -126,7 +137,7 @@ pub fn Route.trip_rows(self, allowance: Int) -> List<Row> {
 }
 
 // What the zoomed-out rows show.
-pub data Summary { by_departure: Bool = false }
+pub data Summary { by_departure: Bool = false, by_busy_day: Bool = false }
 
 pub fn Route.slot_rows(self, summary: Summary, allowance: Int) -> List<Row> {
   seconds = if summary.by_departure { 60 } else { 3600 }
@@ -139,7 +150,10 @@ pub fn Route.slot_rows(self, summary: Summary, allowance: Int) -> List<Row> {
 
       if trips.is_empty() { continue }
       usable = trips.filter(trip => trip.percent_changed() <= allowance)
-      cells = @sequences.map(sequence => average(usable, sequence))
+      cells = @sequences.map(sequence => {
+        if summary.by_busy_day { busy_day(usable, sequence) } else { average(usable, sequence) }
+      })
+
       rows.push(Row { trips, is_excluded: false, cells })
     }
   }

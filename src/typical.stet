@@ -136,9 +136,14 @@ pub fn slots_of(trips: [Trip], grouping: Grouping) -> List<Slot> {
   slots
 }
 
+// The trips that are usable and run on this leg.
+pub spec fn usable_on(trips: [Trip], stop: Size, allowance: Allowance) -> [Trip] {
+  trips.filter(one => not one.needs_more_than(allowance) and one.runs_from(stop))
+}
+
 // `total` adds up each of these trips that's usable and runs on the leg, and no others.
 pub spec fn is_tally_of(total: Tally, trips: [Trip], stop: Size, allowance: Allowance) -> Bool {
-  averaged = trips.filter(one => not one.needs_more_than(allowance) and one.runs_from(stop))
+  averaged = usable_on(trips, stop, allowance)
   total.trips == averaged.size
     and total.people == averaged.sum(one => one.corrected_load(stop))
     and total.shift == averaged.sum(one => one.shift(stop))

@@ -41,7 +41,7 @@ test "the landscape has every trip, with its loads and how much of them is corre
 test "zooming out shows typical hours, without the excluded trips" {
   expect lines_after("-")[2..7].join("\n") == """
     Hour 1 of 3                ┌Mill       ┌Quay
-                trips used         ┌Market
+    Average     trips used         ┌Market
     Mon-Fri 07:00      3/3  39▁ 38▁ 35▁ 28▁  ·
     Mon-Fri 08:00      1/2   4   2   ·   ·   ·
     Sat     09:00      0/1   ·   ·   ·   ·   ·
@@ -286,7 +286,7 @@ fn timetable_lines(typed: Str) -> List<Text> {
 test "t shows a row for each departure" {
   expect timetable_lines("t")[2..8].join("\n").trim_end() == """
     Departure 1 of 3           ┌Mill
-                trips used         ┌Quay
+    Average     trips used         ┌Quay
     Mon-Fri 07:10      7/8  45▁ 33▁  ·
     Mon-Fri 07:40      1/1   ·   8   ·
     Sat     07:10      0/1   ·   ·   ·
@@ -299,7 +299,47 @@ test "zooming out returns to hours or departures, whichever she used last" {
   expect timetable_lines("tt+-") == timetable_lines("-")
 }
 
-const all_keys = "hjklgG[]\t +-cCxXtv<>?"
+test "b shows busy-day loads, and names the earliest trip that carried one" {
+  lines = timetable_lines("tb")
+  expect lines[3].starts_with("Busy day") and lines[4] == "Mon-Fri 07:10      7/8  52▁ 40   ·"
+  expect lines.has("52 aboard on 2026-03-04 07:10, 4% rests on corrections: Depot → Mill")
+  expect timetable_lines("tbv")[4] == "Mon-Fri 07:10      7/8   4▁  0   ·"
+  expect timetable_lines("tbb") == timetable_lines("t")
+}
+
+test "the colors and c go by the load that's chosen" {
+  expect style_of(timetable_frame("tbl"), 4, "52")?.background == :numbered(160)
+  expect timetable_lines("tbc")[23] == "Crowded stretch 1 of 1"
+  expect timetable_lines("tc")[23] == "Nothing here is crowded"
+}
+
+test "+ selects the busy day's trip, and - returns to the busy days" {
+  expect timetable_lines("tbc+")[21].starts_with("2026-03-04 07:10: balanced")
+  expect timetable_lines("tbc+-") == timetable_lines("tb")
+}
+
+test "busy-day loads follow the allowance" {
+  expect timetable_lines("tb>>>")[4] == "Mon-Fri 07:10      8/8  60  45▃  ·"
+  expect timetable_lines("tb>>>").has("60 aboard on 2026-03-03 07:10, as counted: Depot → Mill")
+  expect timetable_lines("tb>>>l")
+    .has("45 aboard on 2026-03-06 07:10, 34% rests on corrections: Mill → Quay")
+  expect timetable_lines("tb>>>b")[4] == "Mon-Fri 07:10      8/8  49▁ 35▁  ·"
+}
+
+test "hours have busy days too, and t keeps that choice and the stop" {
+  expect timetable_lines("-")[4] == "Mon-Fri 07:00      8/9  45▁ 30▁  ·"
+  expect timetable_lines("-b")[4] == "Mon-Fri 07:00      8/9  52▁ 40   ·"
+  expect timetable_lines("-blt") == timetable_lines("tbl")
+  expect timetable_lines("-bltjx")[21].starts_with("2026-03-07 07:10: excluded")
+}
+
+test "among trips, and in one trip, b does nothing" {
+  before = each("c", "+", "tb+", "tb++")
+  after = each("", "--")
+  expect timetable_lines("{before}b{after}") == timetable_lines("{before}{after}")
+}
+
+const all_keys = "hjklgG[]\t +-cCxXtbv<>?"
 
 test "any keys can be typed on a screen of any size" (choices: List<u8>, columns: u8, rows: u8) {
   var typed = Text()
@@ -350,6 +390,7 @@ fn Choices.follow(edit self, key: Str, route_count: Size, is_zoomed_out: Bool) {
     "<" => @allowance = max(@allowance - 1, 0)
     ">" => @allowance = min(@allowance + 1, 100)
     "t" => @summary.by_departure = not (is_zoomed_out and @summary.by_departure)
+    "b" if is_zoomed_out => @summary.by_busy_day = not @summary.by_busy_day
     "v" => @shows_corrections = not @shows_corrections
     else => {}
   }
@@ -407,6 +448,12 @@ fn expect_landscape(frame: tui.Frame, state: App, rows: [model.Row], chosen: Cho
   width = min(end, (frame.columns - 23) / 4)
   expect lines[1].starts_with("Stops {left + 1}-{left + width} of {end}")
   expect left <= state.stop < left + width
+  if state.zoom is :slots {
+    noun = if chosen.summary.by_departure { "Departure" } else { "Hour" }
+    expect lines[2].starts_with("{noun} {state.row() + 1} of {rows.size}")
+    expect lines[3].starts_with(if chosen.summary.by_busy_day { "Busy day" } else { "Average" })
+  }
+
   for stop in left..left + width {
     heading = lines[1 + stop % 3].char_list()[23 + 4 * (stop - left)..]
     room = min(frame.columns - 23 - 4 * (stop - left), 12)
@@ -506,11 +553,12 @@ fn expect_sheet(frame: tui.Frame, state: App, route: model.Route, is_excluded: B
   }
 }
 
-fn verdict_for(row: model.Row, is_slot: Bool, allowance: Int) -> Text {
+fn verdict_for(row: model.Row, is_slot: Bool, chosen: Choices) -> Text {
   if is_slot {
-    left_out = row.trips.count(trip => trip.percent_changed() > allowance)
+    left_out = row.trips.count(trip => trip.percent_changed() > chosen.allowance)
     used = (row.trips.size - left_out).with_noun("trip", "trips")
-    return "averages {used}, and leaves out {left_out}"
+    verb = if chosen.summary.by_busy_day { "takes the busy-day load of" } else { "averages" }
+    return "{verb} {used}, and leaves out {left_out}"
   }
 
   trip = row.trips[0]
@@ -528,10 +576,8 @@ fn expect_caption(frame: tui.Frame, state: App, row: model.Row, chosen: Choices)
   screen = frame.text()
   (leg, verdict) = (screen.lines()[frame.rows - 4], screen.lines()[frame.rows - 3].trim_end())
   name = verdict.cut_text(": ").0
-  expect verdict == tui.truncate(
-    "{name}: {verdict_for(row, state.zoom is :slots, chosen.allowance)}",
-    frame.columns,
-  )
+  expect verdict
+    == tui.truncate("{name}: {verdict_for(row, state.zoom is :slots, chosen)}", frame.columns)
 
   cell = row.cells[state.stop] else {
     expect not leg.contains("aboard")
@@ -539,7 +585,9 @@ fn expect_caption(frame: tui.Frame, state: App, row: model.Row, chosen: Choices)
   }
 
   share = if cell.percent == 0 { "as counted" } else { "{cell.percent}% rests on corrections" }
-  source = if state.zoom is :slots {
+  source = if cell.busy_trip is some(busy) {
+    " on {busy.date} {(busy.seconds / 3600).zero_pad(2)}:{(busy.seconds % 3600 / 60).zero_pad(2)}"
+  } else if state.zoom is :slots {
     " over {cell.trips.with_noun("trip", "trips")}"
   } else {
     ", raw {row.trips[0].loads_after(state.route().stops[state.stop].sequence).1}"
@@ -584,16 +632,16 @@ type Presses = List<u8> where it.size <= 20
 
 test "after any keys, the screen agrees with the counts in the file" (seed: u64, presses: Presses) {
   var typed = Text()
-  for press in presses { typed.push("hjklgG[]\t+-cCxXtv<>"[press % 19]) }
+  for press in presses { typed.push("hjklgG[]\t+-cCxXtbv<>"[press % 20]) }
 
   // Whatever was drawn, it ends by visiting each zoom. The small screen has to pan both ways.
   for size in [(80, 24), (51, 12)] {
-    expect_true_screens(model.drawn_survey(seed), 40, typed + "--l<+jv+jtjt", size)
+    expect_true_screens(model.drawn_survey(seed), 40, typed + "--l<+jv+jtjbvt", size)
   }
 }
 
 test "the sample month's screens agree with its counts" {
-  expect_true_screens(sample.month(), 50, "c]x+X--cv<G\tv+Ctc]\tx", (100, 60))
+  expect_true_screens(sample.month(), 50, "c]x+X--cv<G\tv+Ctcbc]\tvtx", (100, 60))
 }
 
 test "going down the landscape shows every trip, whatever is excluded" (seed: u64) {

@@ -13,6 +13,9 @@ pub fn departure(when: Departure) -> Text {
   "{day_names[date.weekday() - 1]} {day} {month} {clock(when.time)}"
 }
 
+// Such as "2026-03-02 07:10".
+pub fn date_and_time(when: Departure) -> Text { "{when.date} {clock(when.time)}" }
+
 // Such as "Mon-Fri 07:00", which always has the same width.
 pub fn slot(shown: Slot) -> Text { "{shown.days.title.pad_end(7)} {clock(shown.start)}" }
 
