@@ -54,6 +54,9 @@ under. Its trip is the earliest with exactly that load. The bar and `v` give tha
 rests on corrections, the caption names it, and zooming in selects it. Colors, `c` and `C` go by the
 load that's chosen, which is named above the rows.
 
+Among hours and departures, the last caption says how many of the usable trips on the leg were
+crowded there, and how many of the row's usable trips were crowded anywhere.
+
 ## The counts
 
 Give it one or more CSV files in UTF-8, with a row for each stop of each trip, in any order.

@@ -1,5 +1,6 @@
 // What the analyst is looking at, and how she can change that. It knows nothing about the screen.
 import ./busy_day
+import ./crowding { Crowding }
 import ./jumps { Place }
 import ./route { Route }
 import ./trip { Allowance, Trip }
@@ -81,6 +82,11 @@ pub fn App.trip(self) -> read Trip { @route().trips[@trip_index] }
 pub fn App.slots(self) -> [Slot] { @route().slots(@grouping) }
 pub fn App.slot(self) -> read Slot { @slots()[@slot_index] }
 
+// All the trips that begin in one slot.
+spec fn App.trips_in(self, slot: Slot) -> [Trip] {
+  typical.trips_in(@route().trips, @grouping, slot.days, slot.start)
+}
+
 pub fn App.row(self) -> Size {
   if @zoom is :slots { @slot_index } else { @trip_index }
 }
@@ -127,15 +133,13 @@ pub fn App.cell(self, row: Size, stop: Size) -> Tally? {
   // An average adds up all of that slot's usable trips and no others, under the allowance that's in
   // force. It's none only if there aren't any.
   claim if @zoom is :slots and @statistic is :average {
-    slot = @slots()[row]
-    in_slot = typical.trips_in(@route().trips, @grouping, slot.days, slot.start)
+    in_slot = @trips_in(@slots()[row])
     typical.is_tally_of(result else Tally {}, in_slot, stop, @limits.allowance)
   }
 
   // A busy day has the figures of one of those trips.
   claim if @zoom is :slots and @statistic is :busy_day {
-    slot = @slots()[row]
-    in_slot = typical.trips_in(@route().trips, @grouping, slot.days, slot.start)
+    in_slot = @trips_in(@slots()[row])
     if result is some(total) {
       total.trips == 1 and any busy in @route().trips {
         busy_day.is_trip_of(busy, in_slot, stop, @limits.allowance)
@@ -157,6 +161,18 @@ pub fn App.cell(self, row: Size, stop: Size) -> Tally? {
 
   total = typical.tally(trips, @slots()[row].trips, stop, @limits.allowance)
   if total.trips > 0 { total } else { none }
+}
+
+pub fn App.crowding_on_leg(self) -> Crowding {
+  claim crowding.is_on_leg(result, @trips_in(@slot()), @stop, @limits.allowance, @limits.crowded)
+
+  crowding.on_leg(@route().trips, @slot().trips, @stop, @limits.allowance, @limits.crowded)
+}
+
+pub fn App.crowding_anywhere(self) -> Crowding {
+  claim crowding.is_anywhere(result, @trips_in(@slot()), @limits.allowance, @limits.crowded)
+
+  crowding.anywhere(@route().trips, @slot().trips, @limits.allowance, @limits.crowded)
 }
 
 pub fn App.act(edit self, action: Action) {

@@ -1,6 +1,7 @@
-// The two lines that put the selected leg and row into words.
+// The lines that put the selected leg and row into words.
 import extra/tui { Run }
 import ./app { App }
+import ./crowding { Crowding }
 import ./palette
 import ./typical { Tally }
 import ./words
@@ -59,6 +60,23 @@ fn slot_in_words(state: App) -> List<Run> {
     Run { text: words.slot(state.slot()).words().list().join(" "), style: palette.strong },
     Run { text: ": {verb} {used.with_noun("trip", "trips")}, and leaves out {excluded}" },
   ]
+}
+
+// A slot has this third line.
+pub fn how_often(state: App) -> List<Run> {
+  (here, anywhere) = (state.crowding_on_leg(), state.crowding_anywhere())
+  text = if state.stop + 1 < state.route().stops.size {
+    share = "{anywhere.crowded.with_commas()} of {anywhere.usable.with_commas()}"
+    "{crowding_in_words(here)} on this leg, and {share} anywhere"
+  } else {
+    "{crowding_in_words(anywhere)} anywhere"
+  }
+
+  [Run { text }]
+}
+
+fn crowding_in_words(counts: Crowding) -> Text {
+  "{counts.crowded.with_commas()} of {counts.usable.with_noun("trip", "trips")} crowded"
 }
 
 fn trip_in_words(state: App, columns: Size) -> List<Run> {

@@ -172,3 +172,18 @@ pub fn Row.has_peak_at(self, stop: Size, crowded: Int) -> Bool {
   loads[first..stop].all(load => load < loads[stop])
     and loads[stop..last + 1].all(load => load <= loads[stop])
 }
+
+// How many of a row's usable trips were crowded as they left a stop, and how many left it.
+pub fn Row.crowded_on_leg(self, sequence: Int, allowance: Int, crowded: Int) -> (Size, Size) {
+  cells = @usable_trips(allowance).filter_map(trip => average([trip], sequence))
+  (cells.count(cell => cell.load >= crowded), cells.size)
+}
+
+pub fn Row.crowded_anywhere(self, allowance: Int, crowded: Int) -> Size {
+  @usable_trips(allowance)
+    .count(trip => trip.visits.any(visit => trip.loads_after(visit.sequence).0 >= crowded))
+}
+
+pub fn Row.usable_trips(self, allowance: Int) -> List<Trip> {
+  @trips.filter(trip => trip.percent_changed() <= allowance)
+}

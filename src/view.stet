@@ -29,6 +29,7 @@ fn main_screen(edit app: App, columns: Size) {
 
   ui.styled_text(caption.leg(app), wraps: false)
   ui.styled_text(caption.row(app, columns), wraps: false)
+  if app.zoom is :slots { ui.styled_text(caption.how_often(app), wraps: false) }
   legend = if app.zoom is :one_trip { trip_sheet.legend() } else { landscape.legend(app) }
   ui.styled_text(legend, wraps: false)
   if app.notice.is_empty() {

@@ -80,16 +80,17 @@ test "the caption says what the selected load rests on" {
   ]
   expect caption_after("jj")[1]
     == "2026-03-02 08:10: excluded, as it needs 60 of 180 ons and offs (34%) changed"
-  expect caption_after("-") == [
+  expect lines_after("-")[11..14] == [
     "39 aboard over 3 trips, 3% rests on corrections: Depot → Mill",
     "Mon-Fri 07:00: averages 3 trips, and leaves out 0",
+    "2 of 3 trips crowded on this leg, and 2 of 3 anywhere",
   ]
 }
 
 test "the caption says why a cell is empty" {
   expect caption_after("llll")[0] == "The end of the route: Quay"
   expect caption_after("Gkll")[0] == "This trip doesn't run here: Market → School"
-  expect caption_after("G-")[0] == "No usable trip runs here: Depot → Mill"
+  expect lines_after("G-")[11] == "No usable trip runs here: Depot → Mill"
 }
 
 test "a crowded load is red, unless its trip is excluded" {
@@ -242,6 +243,7 @@ test "a small screen follows the cursor" {
 
 test "Page Down moves by the rows on the screen" {
   expect lines_after("\x1b[6~", (80, 12))[2].starts_with("Trip 5 of 6")
+  expect lines_after("t\x1b[6~", (80, 12))[2].starts_with("Departure 4 of 6")
 }
 
 test "Tab and Shift-Tab change the route" {
@@ -337,6 +339,33 @@ test "among trips, and in one trip, b does nothing" {
   before = each("c", "+", "tb+", "tb++")
   after = each("", "--")
   expect timetable_lines("{before}b{after}") == timetable_lines("{before}{after}")
+}
+
+test "the captions say how often the usable trips were crowded, on the leg and anywhere" {
+  for (typed, expected) in [
+    ("t", "3 of 7 trips crowded on this leg, and 4 of 7 anywhere"),
+    ("tl", "1 of 7 trips crowded on this leg, and 4 of 7 anywhere"),
+    ("tll", "4 of 7 trips crowded anywhere"),
+    ("tj", "0 of 0 trips crowded on this leg, and 0 of 1 anywhere"),
+    ("tb>>>", "4 of 8 trips crowded on this leg, and 5 of 8 anywhere"),
+    ("-bl", "1 of 8 trips crowded on this leg, and 4 of 8 anywhere"),
+  ] {
+    expect timetable_lines(typed)[21] == expected
+  }
+}
+
+test "at 80 by 24, the captions of the sample's 17:00 to Heath Gate can be read, and all the help" {
+  var state = app_of(sample.month()), session = ui.Session.new((80, 24))
+  session.send_keys("\ttg{"j".repeat(22)}bc")
+  screen = render(edit session, edit state).text()
+  expect screen.lines()[19..22].all(line => not line.contains("…"))
+  expect screen.contains("Mon-Fri 17:00: ") and screen.contains("15 of 21 anywhere")
+
+  session.send_keys("?")
+  help = render(edit session, edit state).text()
+  for (key, meaning) in keys.help { expect help.contains(key.pad_end(17) + meaning) }
+  expect help.contains("timetabled departures") and help.contains("busy-day loads")
+  expect help.contains("Esc to close this.")
 }
 
 const all_keys = "hjklgG[]\t +-cCxXtbv<>?"
@@ -461,7 +490,8 @@ fn expect_landscape(frame: tui.Frame, state: App, rows: [model.Row], chosen: Cho
     expect heading.first_items(name.char_count()) == name.char_list()
   }
 
-  for down in 0..frame.rows - 8 {
+  room = frame.rows - if state.zoom is :slots { 9 } else { 8 }
+  for down in 0..room {
     if down >= rows.size {
       expect lines[4 + down].is_blank()
       continue
@@ -574,7 +604,8 @@ fn verdict_for(row: model.Row, is_slot: Bool, chosen: Choices) -> Text {
 
 fn expect_caption(frame: tui.Frame, state: App, row: model.Row, chosen: Choices) {
   screen = frame.text()
-  (leg, verdict) = (screen.lines()[frame.rows - 4], screen.lines()[frame.rows - 3].trim_end())
+  top = frame.rows - if state.zoom is :slots { 5 } else { 4 }
+  (leg, verdict) = (screen.lines()[top], screen.lines()[top + 1].trim_end())
   name = verdict.cut_text(": ").0
   expect verdict
     == tui.truncate("{name}: {verdict_for(row, state.zoom is :slots, chosen)}", frame.columns)
@@ -593,7 +624,31 @@ fn expect_caption(frame: tui.Frame, state: App, row: model.Row, chosen: Choices)
     ", raw {row.trips[0].loads_after(state.route().stops[state.stop].sequence).1}"
   }
 
-  expect leg.starts_with("{cell.load} aboard{source}, {share}: ")
+  stops = state.route().stops
+  between = "{stops[state.stop].name} → {stops[state.stop + 1].name}"
+  expect leg.trim_end()
+    == tui.truncate("{cell.load} aboard{source}, {share}: {between}", frame.columns)
+}
+
+fn expect_how_often(
+  frame: tui.Frame,
+  state: App,
+  route: model.Route,
+  row: model.Row,
+  chosen: Choices,
+) {
+  crowded = state.limits.crowded
+  (here, on_leg) = row.crowded_on_leg(route.sequences[state.stop], chosen.allowance, crowded)
+  anywhere = row.crowded_anywhere(chosen.allowance, crowded)
+  usable = row.usable_trips(chosen.allowance).size
+  expected = if state.stop == route.sequences.size - 1 {
+    "{anywhere} of {usable.with_noun("trip", "trips")} crowded anywhere"
+  } else {
+    "{here} of {on_leg.with_noun("trip", "trips")} crowded on this leg, "
+      + "and {anywhere} of {usable} anywhere"
+  }
+
+  expect frame.text().lines()[frame.rows - 3].trim_end() == tui.truncate(expected, frame.columns)
 }
 
 // Types each key in turn, and checks all the figures, marks and red cells that it leads to.
@@ -620,6 +675,10 @@ fn expect_true_screens(text: Str, crowded: app.CrowdedLoad, typed: Str, size: (I
         + " (over {chosen.allowance}%)"
 
     expect_caption(frame, state, rows[state.row()], chosen)
+    if state.zoom is :slots {
+      expect_how_often(frame, state, route, rows[state.row()], chosen)
+    }
+
     if state.zoom is :one_trip {
       expect_sheet(frame, state, route, rows[state.row()].is_excluded)
     } else {
