@@ -28,8 +28,8 @@ test "the next day that was surveyed opens at the nearest time" {
 
 test "another route opens at the nearest departure, and the routes wrap around" {
   state = after([:down(4), :end_of_route(:forward), :route(:back)])
-  expect state.route().name == "9" and (state.row(), state.stop) == (1, 1)
-  expect after([:route(:forward), :route(:forward)]).route().name == "7"
+  expect state.route().name() == "9" and (state.row(), state.stop) == (1, 1)
+  expect after([:route(:forward), :route(:forward)]).route().name() == "7"
 }
 
 test "zooming out and back in returns to the same trip" {

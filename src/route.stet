@@ -6,8 +6,11 @@ import ./typical { Days, Grouping, Slot }
 // `sequence` is the stop's number in the file. Those rise along the route, but may have gaps.
 pub data Stop { sequence: Int, name: Text }
 
+// `direction` is empty if the file doesn't give one.
+pub data RouteKey { route: Text, direction: Text }
+
 pub type Route {
-  pub readonly name: Text,
+  pub readonly key: RouteKey,
   pub readonly stops: List<Stop>,
   pub readonly trips: List<Trip>,
   hours: List<Slot>,
@@ -17,15 +20,19 @@ pub type Route {
   claim typical.are_slots_of(@hours, @trips, :hours) and typical.are_in_order(@hours)
   claim typical.are_slots_of(@departures, @trips, :departures) and typical.are_in_order(@departures)
 
-pub fn Route.new(take name: Text, take stops: List<Stop>, take trips: List<Trip>) -> Route {
+pub fn Route.new(take key: RouteKey, take stops: List<Stop>, take trips: List<Trip>) -> Route {
   require stops.size > 0 and trips.size > 0
-  claim result.name == name and result.stops == stops
+  claim result.key == key and result.stops == stops
   claim is_permutation(result.trips, old trips)
 
   trips.sort_by(each_trip => each_trip.departure)
   hours = typical.slots_of(trips, :hours)
   departures = typical.slots_of(trips, :departures)
-  Route { name, stops, trips, hours, departures }
+  Route { key, stops, trips, hours, departures }
+}
+
+pub fn Route.name(self) -> Text {
+  if @key.direction.is_empty() { @key.route } else { "{@key.route} {@key.direction}" }
 }
 
 pub fn Route.slots(self, grouping: Grouping) -> [Slot] {

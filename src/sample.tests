@@ -4,7 +4,7 @@ test "the sample has consistent, corrected, excluded and crowded trips in both d
   var counts = Survey.new()
   counts.add_csv(month())
   routes = counts.into_routes()
-  expect routes.map(route => route.name) == ["12 to Harbor", "12 to Heath Gate"]
+  expect routes.map(route => route.name()) == ["12 to Harbor", "12 to Heath Gate"]
   for route in routes {
     expect route.trips.size == 22 * 34 + 9 * 17
     expect route.trips.any(trip => trip.people_changed == 0)

@@ -3,7 +3,7 @@ import csv
 import time
 import unicode
 import ./balance { Counts }
-import ./route { Route, Stop }
+import ./route { Route, RouteKey, Stop }
 import ./trip { Departure, Seconds, Trip, max_people }
 
 const required_columns = ["route", "date", "departure", "sequence", "stop", "on", "off"]
@@ -42,13 +42,6 @@ pub fn BadRow.message(self) -> LogLine {
 
 // The rows that have been read so far, from any number of files.
 pub type Survey { routes: Map<RouteKey, RouteRows> }
-
-// `direction` is empty if the file doesn't give one.
-type RouteKey { route: Text, direction: Text }
-
-fn RouteKey.name(self) -> Text {
-  if @direction.is_empty() { @route } else { "{@route} {@direction}" }
-}
 
 // Stops and visits are keyed by their sequence numbers.
 type RouteRows { stops: Map<Int, Text> = Map(), trips: Map<Departure, TripRows> = Map() }
@@ -193,21 +186,21 @@ spec fn has_trips(built: Route, rows: RouteRows) -> Bool {
 pub fn Survey.into_routes(take self) -> List<Route> {
   claim result.size == (old @routes).size
   claim every at, entry in (old @routes).entry_list() {
-    result[at].name == entry.key.name() and has_trips(result[at], entry.value)
+    result[at].key == entry.key and has_trips(result[at], entry.value)
   }
 
   claim every built in result { is_in_sequence(built.stops) }
 
-  @routes.map((key, rows) => build_route(key.name(), rows))
+  @routes.map((key, rows) => build_route(key, rows))
 }
 
-fn build_route(name: Str, rows: RouteRows) -> Route {
-  claim result.name == name and is_in_sequence(result.stops) and has_trips(result, rows)
+fn build_route(key: RouteKey, rows: RouteRows) -> Route {
+  claim result.key == key and is_in_sequence(result.stops) and has_trips(result, rows)
 
   var stops = rows.stops.map((sequence, stop_name) => Stop { sequence, name: stop_name })
   stops.sort_by(stop => stop.sequence)
   trips = rows.trips.map((departure, trip_rows) => build_trip(departure, trip_rows, stops))
-  Route.new(name, stops, trips)
+  Route.new(key, stops, trips)
 }
 
 fn build_trip(departure: Departure, rows: TripRows, stops: [Stop]) -> Trip {

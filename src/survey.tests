@@ -35,7 +35,7 @@ test "directions are separate routes, and a trip label separates buses that leav
       7,back,a,2026-03-02,08:00,1,Quay,0,0
       """,
   ])
-  expect routes.map(one => (one.name, one.trips.size)) == [("7 out", 2), ("7 back", 1)]
+  expect routes.map(one => (one.name(), one.trips.size)) == [("7 out", 2), ("7 back", 1)]
 }
 
 test "a route isn't mixed with a direction of another that reads the same" {
@@ -47,6 +47,7 @@ test "a route isn't mixed with a direction of another that reads the same" {
       """,
   ])
   expect routes.map(one => one.trips.size) == [1, 1]
+  expect routes.map(one => (one.key.route, one.key.direction)) == [("7 North", ""), ("7", "North")]
 }
 
 // With so few characters, any way of joining a route to its direction is likely to be ambiguous.
@@ -98,7 +99,7 @@ test "no kind of space around a heading or a cell changes what's read" {
   padded = "{space}{padded}{space}"
 
   routes = routes_in([cells.map(row => row.join(",")).join("\n")])
-  expect routes.map(one => one.name) == ["7 out"]
+  expect routes.map(one => one.name()) == ["7 out"]
   expect routes[0].stops.map(stop => stop.name) == ["Depot", "Mill"]
   expect routes[0].trips.map(run => run.raw) == [Counts { ons: [2, 0], offs: [0, 2] }]
 }
@@ -171,7 +172,7 @@ test "every row ends up in its trip, unchanged" (rows: Map<(Bool, u8, u8), (u16,
     for run in one.trips {
       (date, at) = (run.departure.date, run.departure.time)
       day = u8(
-        (one.name.to_int() else panic("it's 0 or 1")) + 2 * (date.day - 1) + 16 * (at / 3600)
+        (one.name().to_int() else panic("it's 0 or 1")) + 2 * (date.day - 1) + 16 * (at / 3600)
       )
       for visit, stop in run.stops {
         key = (at % 3600 == 1800, day, u8(one.stops[stop].sequence))

@@ -74,5 +74,5 @@ fn title(app: App, columns: Size) {
     Run { text: " (over {app.limits.allowance}%)", style: palette.muted },
   ]
 
-  ui.styled_text(caption.named_line("Route {app.route().name}", figures, columns), wraps: false)
+  ui.styled_text(caption.named_line("Route {app.route().name()}", figures, columns), wraps: false)
 }
