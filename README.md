@@ -8,6 +8,7 @@ load rests on those corrections.
     tmp/busload --sample > tmp/march.csv     # a made-up month
     tmp/busload tmp/march.csv
     tmp/busload --allow 5 --crowded 40 tmp/march.csv
+    tmp/busload --report tmp/march.csv > tmp/report.csv
 
 `--allow` is the allowed correction, as a percentage of a trip's ons and offs (10 by default).
 `--crowded` is the load from which a bus is crowded (50 by default).
@@ -56,6 +57,21 @@ load that's chosen, which is named above the rows.
 
 Among hours and departures, the last caption says how many of the usable trips on the leg were
 crowded there, and how many of the row's usable trips were crowded anywhere.
+
+## The report
+
+`--report` prints CSV and exits, needing no terminal. It obeys `--allow` and `--crowded`. It has a
+row for every leg of each departure of each route, in the screen's order.
+
+    route,direction,days,departure,sequence,stop,trips,excluded,average,corrected_percent,busy_day,crowded_trips
+    7,,Mon-Fri,07:10,1,Depot,7,1,45,1,52,3
+    7,,Mon-Fri,07:10,2,Mill,7,1,33,2,40,1
+    7,,Mon-Fri,07:40,1,Depot,0,0,,,,0
+
+`sequence` and `stop` are the stop that the leg leaves. `trips` and `crowded_trips` count the usable
+trips on that leg, and `excluded` counts all the departure's excluded trips, wherever they ran.
+`corrected_percent` is the average's share that rests on corrections. Where `trips` is 0, `average`,
+`corrected_percent` and `busy_day` are empty.
 
 ## The counts
 

@@ -1,5 +1,7 @@
-// Small surveys that the tests of the app and its screens share.
+// Small surveys that the tests of the app, its screens and the report share.
 import ./app { App, CrowdedLoad, Limits }
+import ./report
+import ./route { Route }
 import ./survey { Survey }
 
 const stop_names = ["Depot", "Mill", "Market", "School", "Quay"]
@@ -16,10 +18,20 @@ const trips: List<(Text, Text, List<(Int, Int)>)> = [
   ("9", "2026-03-04,08:00", [(5, 0), (0, 5)]),
 ]
 
-pub fn app_of(csv_text: Str, crowded: CrowdedLoad = 50) -> App {
+fn routes_of(csv_text: Str) -> List<Route> {
   var counts = Survey.new()
   counts.add_csv(csv_text) catch e { panic("{e.message()}") }
-  App.new(counts.into_routes(), Limits { allowance: 10, crowded })
+  counts.into_routes()
+}
+
+pub fn app_of(csv_text: Str, crowded: CrowdedLoad = 50) -> App {
+  App.new(routes_of(csv_text), Limits { allowance: 10, crowded })
+}
+
+pub fn report_of(csv_text: Str, limits: Limits) -> Text {
+  var output = List<u8>()
+  report.write(routes_of(csv_text), limits, piece => output.extend(piece))
+  output.into_text() else panic("the report isn't UTF-8")
 }
 
 pub fn small_app() -> App {

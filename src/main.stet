@@ -1,12 +1,14 @@
 // busload FILE...
 //
-// Loads surveyors' counts, and shows how full the buses were until the user quits.
+// Loads surveyors' counts, and shows how full the buses were until the user quits, or prints a
+// report of that.
 import cli
 import io
 import screen_io { ScreenIo }
 import terminal
 import extra/term_ui as ui
 import ./app { App, CrowdedLoad, Limits }
+import ./report
 import ./route { Route }
 import ./sample
 import ./survey { Survey }
@@ -19,8 +21,11 @@ data Options {
   files: List<cli.File>,
   allow: Allowance = 10,      // exclude a trip if more than this much of its counts must change
   crowded: CrowdedLoad = 50,  // call a bus crowded with this many aboard
+  report: Bool,               // print each departure's loads as CSV, and exit
   sample: Bool,               // print a made-up month of counts, and exit
-} where sample == files.is_empty(), "give either a FILE of counts or --sample"
+}
+  where sample == files.is_empty(), "give either a FILE of counts or --sample",
+    not (report and sample), "--report can't be used with --sample"
 
 Options is cli.Cli {
   files as "FILE", allow as "--allow PERCENT", crowded as "--crowded PEOPLE"
@@ -71,7 +76,16 @@ fn main() -> u8 {
   }
 
   routes = load(options.files) catch failure { return io.report(1, failure.message) }
-  var state = App.new(routes, Limits { allowance: options.allow, crowded: options.crowded })
+  limits = Limits { allowance: options.allow, crowded: options.crowded }
+  if options.report {
+    io.with_stdout(add => report.write(routes, limits, add)) catch e {
+      return io.report(1, "busload: can't print the report: {e}")
+    }
+
+    return 0
+  }
+
+  var state = App.new(routes, limits)
   ending = run_on_screen(edit state) catch e {
     return io.report(1, "busload: can't use the terminal: {e}")
   }

@@ -99,8 +99,32 @@ test "--sample prints counts" {
   expect main() == 0 and Stdout.out.starts_with("route,direction,date,")
 }
 
+test "--report needs no terminal, and obeys --allow and --crowded" {
+  run_as_written()
+  Terminal.attached = false
+  (options, figures) = each(("", "0,1,,,,0"), ("--allow 20 --crowded 10", "1,0,10,20,10,1"))
+  Env.arguments = "--report {options} march.csv".words().map(word => Text(word))
+  expect main() == 0 and Log.lines.is_empty()
+  expect Stdout.out.utf8_lossy().cut('\n').1 == "7,,Mon-Fri,08:00,1,Mill,{figures}\n"
+}
+
+test "--report prints nothing if any counts are bad" {
+  run_as_written()
+  Env.arguments = ["--report", "march.csv", "march.csv"]
+  expect main() == 1 and Stdout.out.is_empty()
+  expect Log.lines == ["busload: march.csv: line 2: this trip already has a row for stop 1"]
+}
+
 test "a wrong command line is refused" {
-  line = each("", "--sample march.csv", "--allow 101 march.csv", "--crowded 0 march.csv")
+  line = each(
+    "",
+    "--sample march.csv",
+    "--allow 101 march.csv",
+    "--crowded 0 march.csv",
+    "--report",
+    "--report --sample",
+    "--report --sample march.csv",
+  )
   Env.arguments = line.words().map(word => Text(word))
   expect main() == 2
 }
