@@ -111,8 +111,27 @@ pub fn App.usable_count(self, slot: Slot) -> Size {
 
 // The trip whose load a slot's cell shows. It's none for an average or an empty cell.
 pub fn App.busy_day_trip(self, row: Size, stop: Size) -> Size? {
+  claim if result is some(found) {
+    busy_day.is_trip_of(@route().trips[found], @trips_in(@slots()[row]), stop, @limits.allowance)
+  }
+
+  // No usable trip with the same load left earlier.
+  claim if result is some(found) {
+    busy = @route().trips[found]
+    every other in typical.usable_on(@trips_in(@slots()[row]), stop, @limits.allowance) {
+      other.corrected_load(stop) != busy.corrected_load(stop) or busy.departure <= other.departure
+    }
+  }
+
   if @statistic is :average { return none }
-  busy_day.find_trip(@route().trips, @slots()[row].trips, stop, @limits.allowance)
+  at = try busy_day.find_trip(@route().trips, @slots()[row].trips, stop, @limits.allowance)
+  spec slot = @slots()[row]
+  proof busy_day.filter_keeps_order(
+    @route().trips,
+    one => typical.begins_in(one, @grouping, slot.days, slot.start),
+  )
+  proof busy_day.first_is_earliest(@route().trips[at], @trips_in(slot), stop, @limits.allowance)
+  at
 }
 
 // The load leaving a stop in one row, or none if there's nothing to show there.

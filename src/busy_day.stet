@@ -1,4 +1,6 @@
 // Finds how full an hour or a departure is on a busy day, and the trip that shows it.
+part proofs/busy_day
+
 import ./trip { Allowance, Trip }
 import ./typical
 
@@ -30,13 +32,20 @@ pub spec fn is_trip_of(busy: Trip, trips: [Trip], stop: Size, allowance: Allowan
 pub fn find_trip(trips: [Trip], positions: [Size], stop: Size, allowance: Allowance) -> Size? {
   require positions.all(at => at < trips.size)
   claim if result is some(found) {
-    is_trip_of(trips[found], positions.map(at => trips[at]), stop, allowance)
+    found < trips.size and is_trip_of(trips[found], positions.map(at => trips[at]), stop, allowance)
   } else {
     typical.usable_on(positions.map(at => trips[at]), stop, allowance).size == 0
   }
 
   var usable = List<Size>(), loads = List<Int>()
-  for at in positions {
+  for done, at in positions {
+    invariant every kept in usable { kept < trips.size }
+    invariant {
+      so_far = typical.usable_on(positions[..done].map(earlier => trips[earlier]), stop, allowance)
+      identical(usable.map(kept => trips[kept]), so_far)
+        and loads == so_far.map(one => one.corrected_load(stop))
+    }
+
     if not trips[at].is_usable(allowance) { continue }
     load = trips[at].load_leaving(stop) else continue
     usable.push(at)

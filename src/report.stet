@@ -1,7 +1,7 @@
 // Writes the figures for every leg of every departure as CSV.
 import csv
 import io
-import ./app { Limits }
+import ./app { App, Limits }
 import ./busy_day
 import ./crowding
 import ./route { Route }
@@ -44,6 +44,25 @@ fn row_for(route: Route, slot: Slot, stop: Size, limits: Limits) -> Row {
     corrected_percent: if total.trips > 0 { total.percent_corrected() } else { none },
     busy_day: if busy is some(at) { trips[at].load_leaving(stop)?.people } else { none },
     crowded_trips: how_often.crowded,
+  }
+}
+
+// A row has the figures that the screen is given for that departure and leg.
+pub proof fn agrees_with_screen(state: App) {
+  require state.zoom is :slots
+  require state.row() < state.row_count()
+  claim if row_for(state.route(), state.slot(), state.stop, state.limits) returns row
+      and state.cell(state.row(), state.stop) returns cell
+      and state.crowding_on_leg() returns how_often
+      and state.usable_count(state.slot()) returns used {
+    row.trips == how_often.usable
+      and row.crowded_trips == how_often.crowded
+      and row.excluded == state.slot().trips.size - used
+      and match state.statistic {
+        :average =>
+          row.average == cell?.load() and row.corrected_percent == cell?.percent_corrected()
+        :busy_day => row.busy_day == cell?.load()
+      }
   }
 }
 

@@ -50,6 +50,9 @@ pub fn Route.slot_of(self, grouping: Grouping, position: Size) -> Size {
     typical.begins_in(@trips[position], grouping, slot.days, slot.start)
   }
 
+  // Every trip is in exactly one slot.
+  claim every at, slot in @slots(grouping) { slot.trips.has(position) == (at == result) }
+
   prove every slot in @slots(grouping) {
     if typical.begins_in(@trips[position], grouping, slot.days, slot.start) {
       slot.trips.has(position)
