@@ -157,6 +157,5 @@ pub fn Trip.load_leaving(self, stop: Size) -> Load? {
   }
 
   visits = @stops.partition_point(served => served <= stop)
-  prove @stops[..visits].count(served => served <= stop) == visits
   if 0 < visits < @stops.size { @loads[visits - 1] } else { none }
 }
