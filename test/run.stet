@@ -66,6 +66,9 @@ fn main() {
     ("c", "Crowded stretch 1 of"),
     ("-", "Mon-Fri 08:00: averages"),
     ("+x+", "Whole trip"),
+    ("\ttg{"j".repeat(22)}", "15 of 21 anywhere"),
+    ("\x1b[Hbc", "61 aboard on 2026-03-24 17:00"),
+    ("+", "2026-03-24 17:00: balanced"),
   ])
 
   explore(busy_month(), [
@@ -73,5 +76,8 @@ fn main() {
     ("c", "Nothing here is crowded"),
     ("x", "2026-03-31 24:57: excluded"),
     ("-", "1 aboard over 439 trips"),
+    ("t", "Departure 381 of 1200"),
+    ("b", "1 aboard on 2026-03-02 24:00"),
+    ("c", "Nothing here is crowded"),
   ])
 }
