@@ -38,8 +38,8 @@ None.
 - A crowded stretch is one or more crowded legs in a row, and the jump lands on its fullest leg, or
   the first of them in a tie. Among hours and departures, it's the chosen load, average or busy-day,
   that has to be crowded. Jumps stay on the route, and wrap around.
-- From an hour or a departure, `x` and `X` zoom in on the first trip that it left out. If it left out
-  none, they do that for the next or previous row that left any out.
+- From an hour or a departure, `x` and `X` zoom in on the first trip that it left out. If it left
+  out none, they do that for the next or previous row that left any out.
 - Zooming in from a busy-day load selects its trip, which is the earliest usable one with exactly
   that load. From an average or an empty cell, it returns to the last trip if that's in the row, and
   otherwise opens the row's fullest usable trip at the cursor.
@@ -65,3 +65,4 @@ None.
   direction is kept apart from route `7` in the direction `out`, though their titles read the same.
 - The report's lines end in LF. It writes a sequence as a plain number, so `010` is `10`. It changes
   no name, even one that begins with `=`, which a spreadsheet may take for a formula.
+- At a route's last stop, which no leg leaves, the caption only counts the trips crowded anywhere.

@@ -25,7 +25,7 @@ load rests on those corrections.
 
 Each cell is the load leaving a stop, colored from blue to red. The bar beside the figure is the
 share of it that rests on corrections. A trip marked ✗ needs more than the allowed correction. It's
-drawn in gray, and is left out of the averages.
+drawn in gray, and is left out of the averages, the busy-day loads and the counts of crowded trips.
 
 | Keys | What they do |
 |-|-|
@@ -120,19 +120,29 @@ Keeping the counts:
 The figures for a cell:
 - A trip has a load from its first stop until its last, even past a stop that it skips. That load is
   the corrected ons so far, less the corrected offs.
-- Each trip is in the one hour in which it began, among weekdays, Saturdays or Sundays. An hour's
-  cell adds up all of that hour's usable trips that run on the leg, and no others, under the
-  allowance in force. It's empty only if there are none. The average is to the nearest person.
+- Each trip is in exactly one hour and one departure, those in which it began, among weekdays,
+  Saturdays or Sundays. Their cells use all of the row's usable trips that run on the leg, and no
+  others, under the allowance in force. A cell is empty only if there are none.
+- The average is to the nearest person.
+- A busy-day load is one that a usable trip carried there, and the smallest that at most 15% of them
+  exceeded. Its trip is the earliest with that load, and the cell has that trip's share. That the
+  caption names it, and that zooming in selects it, are only tested.
+- The counts of crowded trips, on the leg and anywhere, are exact, and leave out excluded trips.
 - The share that rests on corrections is the difference from the raw load, as a percentage of the
   corrected load, rounded up and at most 100. In an average, those differences don't cancel.
+
+The report:
+- A row has the same trips, excluded trips, average, share, busy-day load and crowded trips that the
+  screen is given for that departure and leg. Which rows it has, their order and names, and writing
+  them as CSV are only tested.
 
 The jumps:
 - `x` and `X` choose from a list of all the route's excluded trips and no others.
 - `c` and `C` choose from a list of the fullest leg of every crowded stretch, with none in an
   excluded trip.
 - The next place in such a list is the nearest one in that direction, going round at the end.
-  Passing in the cursor, moving it there, and which excluded trip `x` picks from an hour are only
-  tested.
+  Passing in the cursor, moving it there, and which excluded trip `x` picks from an hour or a
+  departure are only tested.
 
 The proofs rely on the claims of Stet's standard library. They cover the calls that return, and not
 those that panic or run out of memory.
@@ -142,7 +152,8 @@ those that panic or run out of memory.
 The keys, the options, the cursor and all that's drawn. A plain model, in src/model.tests, works out
 from a file's text what the screen should show, and shares only the balancing with the program. On
 made-up surveys and on the sample, the tests compare it with the figures, bars, colors, ✗ marks and
-captions after each key, and with where the jumps land.
+captions after each key, and with where the jumps land. On made-up surveys, they compare it with the
+report too.
 
 ### Checked at run time
 
