@@ -176,7 +176,8 @@ test "a label that the caption has to shorten is also above the trip's figures" 
 }
 
 test "no name pushes a figure off a screen of 80 columns" (letter: Char, size: u8) {
-  name = `"A` + "{letter}".repeat(Size(size)).replace(`"`, `""`) + `z"`
+  // Combining marks join the B into one character, which is left out whole if it's too wide.
+  name = `"AB` + "{letter}".repeat(Size(size)).replace(`"`, `""`) + `z"`
   var state = named_app(name, name, name), session = ui.Session.new((80, 12))
   leg = "45 aboard, raw 90, 100% rests on corrections"
   verdict = "excluded, as it needs 60 of 120 ons and offs (50%)"
