@@ -1,7 +1,12 @@
 # Notes
 
 ## Open questions
-None.
+- With `--trust-ons`, what should become of ons after which nobody was counted off? That's ons at a
+  trip's last stop, or after the surveyor stopped counting offs. The ticket says that the ons stay as
+  counted, but that part of the trip has no offs to scale, so keeping them would leave people aboard
+  (rule 1) or make up offs (rule 3). Those rules win: such ons become 0, as they do without the
+  option, and count toward the trip's correction. Should those who boarded before the last stop get
+  off there instead?
 
 ## Rules that must always hold
 1. Corrected counts are whole people, the load never goes negative, and everyone who boards gets
@@ -18,6 +23,9 @@ None.
 8. A busy-day load is one that a usable trip really carried on that leg, and the smallest that at
    most 15% of them exceeded.
 9. The report and the screen give the same figures.
+10. With `--trust-ons`, a stop's ons stay as counted if anyone was counted off at a later stop of the
+    trip. The offs in each part of a trip meet that part's ons and keep their proportions, each to
+    less than one person from its exact share.
 
 ## Other rules
 - People get off first, so a trip is inconsistent if more get off than the bus arrived with, even
@@ -25,6 +33,11 @@ None.
   its last.
 - The allowed correction is 10% of a trip's ons and offs together, and 50 people or more is crowded
   on every route, unless the analyst changes those.
+- `--trust-ons` covers every file and route of a run, and all that goes by corrected counts. It
+  changes neither where a trip is cut nor the size of its correction, so the same trips are
+  excluded. With `--sample`, it does nothing.
+- With `--trust-ons`, the top line says `ons trusted` at every zoom. The words take their room from
+  the route's name, and come before the counts of trips, so a narrow screen cuts those off first.
 - Cuts are judged before rounding, so a trip is cut even where rounding would have hidden the
   negative load.
 - Corrections that cancel within a trip show "as counted", as when 11 on and 1 off become 10 on and
