@@ -8,6 +8,9 @@ part proofs/balance
 // How many people got on and off at each of a trip's stops, in order.
 pub data Counts { ons: List<Size>, offs: List<Size> } where ons.size == offs.size
 
+// The counts that are taken to be right. If neither is, the ons and the offs share the correction.
+pub type Trust = neither | ons
+
 // Nobody gets off who wasn't on the bus when it arrived, and everyone who boards gets off.
 pub spec fn is_consistent(trip: Counts) -> Bool {
   trip.ons.sum() == trip.offs.sum()
@@ -43,10 +46,24 @@ pub spec fn is_meeting_point(total: Int, on: Int, off: Int) -> Bool {
   2 * (total * (on + off) - 2 * on * off).abs() <= on + off
 }
 
-pub spec fn is_one_scaling(ons: [Size], offs: [Size], new_ons: [Size], new_offs: [Size]) -> Bool {
+// Trusted ons keep their total, unless there are no offs to scale up to it.
+pub spec fn is_agreed_total(total: Int, on: Int, off: Int, trust: Trust) -> Bool {
+  match trust {
+    :neither => is_meeting_point(total, on, off)
+    :ons => if off > 0 { total == on } else { total == 0 }
+  }
+}
+
+pub spec fn is_one_scaling(
+  ons: [Size],
+  offs: [Size],
+  new_ons: [Size],
+  new_offs: [Size],
+  trust: Trust,
+) -> Bool {
   opaque
   new_ons.sum() == new_offs.sum()
-    and is_meeting_point(new_ons.sum(), ons.sum(), offs.sum())
+    and is_agreed_total(new_ons.sum(), ons.sum(), offs.sum(), trust)
     and keeps_shares(ons, new_ons)
     and keeps_shares(offs, new_offs)
 }
@@ -70,6 +87,7 @@ pub spec fn is_scaled_in_runs(
   new_ons: [Size],
   new_offs: [Size],
   cuts: [Int],
+  trust: Trust,
 ) -> Bool {
   ons.size == offs.size >= new_ons.size == new_offs.size
     and cuts.first() == 0
@@ -77,7 +95,13 @@ pub spec fn is_scaled_in_runs(
     and (every run in 1..cuts.size {
       (from, to) = (cuts[run - 1], cuts[run])
       0 <= from < to <= new_ons.size
-        and is_one_scaling(ons[from..to], offs[from..to], new_ons[from..to], new_offs[from..to])
+        and is_one_scaling(
+          ons[from..to],
+          offs[from..to],
+          new_ons[from..to],
+          new_offs[from..to],
+          trust,
+        )
     })
     and every cut in 1..cuts.size - 1 {
       needs_cut(ons, offs, 0, cuts[cut], ons.size)
@@ -86,7 +110,7 @@ pub spec fn is_scaled_in_runs(
 }
 
 // A cut falls between a stop's offs and its ons, so the ons are set back by one stop here.
-pub spec fn is_proportional(counted: Counts, corrected: Counts) -> Bool {
+pub spec fn is_proportional(counted: Counts, corrected: Counts, trust: Trust) -> Bool {
   any cuts: Cuts {
     is_scaled_in_runs(
       [0] + counted.ons,
@@ -94,14 +118,15 @@ pub spec fn is_proportional(counted: Counts, corrected: Counts) -> Bool {
       [0] + corrected.ons,
       corrected.offs + [0],
       cuts.at,
+      trust,
     )
   }
 }
 
-pub fn balance(counted: Counts) -> Counts {
+pub fn balance(counted: Counts, trust: Trust) -> Counts {
   claim result.ons.size == counted.ons.size
   claim is_consistent(result)
-  claim is_proportional(counted, result)
+  claim is_proportional(counted, result, trust)
   claim if is_consistent(counted) { result == counted }
   claim people_changed(counted, result) <= counted.ons.sum() + counted.offs.sum()
 
@@ -118,7 +143,7 @@ pub fn balance(counted: Counts) -> Counts {
   // People get off before others get on. Pairing each stop's offs with the ons of the stop before
   // it lets a run end between the two.
   pairs = Counts { ons: [0] + counted.ons, offs: counted.offs + [0] }
-  balanced = balance_pairs(pairs)
+  balanced = balance_pairs(pairs, trust)
   corrected = Counts { ons: balanced.ons[1..], offs: balanced.offs[..counted.offs.size] }
   prove people_changed(pairs, balanced) <= pairs.ons.sum() + pairs.offs.sum()
   proof ends_are_empty(pairs, balanced)
@@ -165,7 +190,7 @@ pub fn correction(counted: Counts, corrected: Counts) -> Size {
   people
 }
 
-fn balance_pairs(pairs: Counts) -> Counts {
+fn balance_pairs(pairs: Counts, trust: Trust) -> Counts {
   claim result.ons.size == pairs.ons.size
   claim is_balanced(result.ons, result.offs)
   claim keeps_zeros(pairs.ons, result.ons) and keeps_zeros(pairs.offs, result.offs)
@@ -174,7 +199,7 @@ fn balance_pairs(pairs: Counts) -> Counts {
   }
 
   claim any cuts: Cuts {
-    is_scaled_in_runs(pairs.ons, pairs.offs, result.ons, result.offs, cuts.at)
+    is_scaled_in_runs(pairs.ons, pairs.offs, result.ons, result.offs, cuts.at, trust)
   }
 
   var ons = List<Size>(), offs = List<Size>()
@@ -189,7 +214,7 @@ fn balance_pairs(pairs: Counts) -> Counts {
 
     // Once a run has had too many ons, no later one can have too many offs.
     invariant turn == ons.size or is_never_overdrawn(pairs.ons[ons.size..], pairs.offs[ons.size..])
-    invariant is_scaled_in_runs(pairs.ons, pairs.offs, ons, offs, cuts.at)
+    invariant is_scaled_in_runs(pairs.ons, pairs.offs, ons, offs, cuts.at, trust)
 
     // Each run ends at the last point with the highest ratio, so the cut after it is needed
     // wherever the next run ends.
@@ -197,7 +222,7 @@ fn balance_pairs(pairs: Counts) -> Counts {
 
     start = ons.size
     end = start + first_run_size(pairs.ons[start..], pairs.offs[start..])
-    run = balance_run(pairs.ons[start..end], pairs.offs[start..end])
+    run = balance_run(pairs.ons[start..end], pairs.offs[start..end], trust)
     proof join_balanced(ons, offs, run.ons, run.offs)
     proof distance_joins(pairs.ons[..start], pairs.ons[start..end], ons, run.ons)
     proof distance_joins(pairs.offs[..start], pairs.offs[start..end], offs, run.offs)
@@ -207,7 +232,7 @@ fn balance_pairs(pairs: Counts) -> Counts {
     prove if has_extra_offs { turn == start }
     spec turn = if has_extra_offs { end } else { turn }
     proof next_cut_is_needed(pairs.ons, pairs.offs, cuts.at, end)
-    proof add_run(pairs.ons, pairs.offs, ons, offs, run.ons, run.offs, cuts.at)
+    proof add_run(pairs.ons, pairs.offs, ons, offs, run.ons, run.offs, cuts.at, trust)
     spec cuts = Cuts { at: cuts.at + [end] }
     ons.append(run.ons)
     offs.append(run.offs)
@@ -248,16 +273,16 @@ fn first_run_size(ons: [Size], offs: [Size]) -> Size {
   size
 }
 
-fn balance_run(ons: [Size], offs: [Size]) -> Counts {
+fn balance_run(ons: [Size], offs: [Size], trust: Trust) -> Counts {
   require ons.size == offs.size
   proved require is_run(ons, offs)
   claim result.ons.size == ons.size
   claim is_balanced(result.ons, result.offs)
   claim keeps_zeros(ons, result.ons) and keeps_zeros(offs, result.offs)
   claim distance(ons, result.ons) + distance(offs, result.offs) == (ons.sum() - offs.sum()).abs()
-  claim is_one_scaling(ons, offs, result.ons, result.offs)
+  claim is_one_scaling(ons, offs, result.ons, result.offs, trust)
 
-  total = agreed_total(ons.sum(), offs.sum())
+  total = agreed_total(ons.sum(), offs.sum(), trust)
   run = Counts { ons: scale(ons, total), offs: scale(offs, total) }
   prove every end in 0..=ons.size { run.offs[..end].sum() <= run.ons[..end].sum() } by {
     portion_keeps_order(offs[..end].sum(), offs.sum(), ons[..end].sum(), ons.sum(), total)
@@ -266,14 +291,18 @@ fn balance_run(ons: [Size], offs: [Size]) -> Counts {
   run
 }
 
-// The harmonic mean, which moves both totals by the same percentage. It's 0 if either of them is,
-// since there's then nothing to scale up.
-fn agreed_total(on: Size, off: Size) -> Size {
+// The total that a run's ons and offs are scaled to. It's 0 if either of them is, even if the ons
+// are trusted, since there's then nothing to scale up.
+fn agreed_total(on: Size, off: Size, trust: Trust) -> Size {
   claim min(on, off) <= result <= max(on, off)
   claim if on == 0 or off == 0 { result == 0 }
-  claim is_meeting_point(result, on, off)
+  claim is_agreed_total(result, on, off, trust)
 
-  share(2 * on, on + off, off)
+  match trust {
+    // The harmonic mean moves both totals by the same percentage.
+    :neither => share(2 * on, on + off, off)
+    :ons => if off == 0 { 0 } else { on }
+  }
 }
 
 // Scales the counts so that they add up to `target`. It rounds the running total and not each

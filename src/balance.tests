@@ -39,28 +39,47 @@ fn least_correction_by_search(trip: Counts) -> Int {
 
 test "a consistent trip is left alone" {
   trip = counts([5, 3, 0, 4, 0], [0, 2, 6, 0, 4])
-  expect balance(trip) == trip
+  expect balance(trip, each(Trust.all)) == trip
 }
 
 test "the two totals meet, and larger counts take more of the correction" {
-  expect balance(counts([60, 30, 20, 0], [0, 10, 20, 60]))
+  expect balance(counts([60, 30, 20, 0], [0, 10, 20, 60]), :neither)
     == counts([54, 27, 18, 0], [0, 11, 22, 66])
 }
 
 test "a negative load is corrected even though the totals agree" {
-  expect balance(counts([8, 12, 0], [0, 12, 8])) == counts([10, 10, 0], [0, 10, 10])
+  expect balance(counts([8, 12, 0], [0, 12, 8]), :neither) == counts([10, 10, 0], [0, 10, 10])
 }
 
 test "nobody gets off at the first stop or on at the last" {
-  expect balance(counts([7, 0, 2], [1, 3, 4])) == counts([7, 0, 0], [0, 3, 4])
+  expect balance(counts([7, 0, 2], [1, 3, 4]), :neither) == counts([7, 0, 0], [0, 3, 4])
 }
 
 test "with nobody counted on, or nobody counted off, the bus is empty" {
   empty = counts([0, 0, 0], [0, 0, 0])
-  expect balance(counts([4, 2, 0], [0, 0, 0])) == empty
-  expect balance(counts([0, 0, 0], [0, 4, 2])) == empty
-  expect balance(empty) == empty
-  expect balance(counts([], [])) == counts([], [])
+  trust = each(Trust.all)
+  expect balance(counts([4, 2, 0], [0, 0, 0]), trust) == empty
+  expect balance(counts([0, 0, 0], [0, 4, 2]), trust) == empty
+  expect balance(empty, trust) == empty
+  expect balance(counts([], []), trust) == counts([], [])
+}
+
+test "with the ons trusted, the offs are scaled up or down to meet them" {
+  expect balance(counts([40, 12, 0, 0], [0, 0, 18, 27]), :ons)
+    == counts([40, 12, 0, 0], [0, 0, 21, 31])
+  expect balance(counts([50, 0, 0, 0], [0, 10, 17, 27]), :ons)
+    == counts([50, 0, 0, 0], [0, 9, 16, 25])
+}
+
+test "with the ons trusted, each part's offs meet that part's ons" {
+  expect balance(counts([10, 30, 0, 0], [0, 14, 12, 14]), :ons)
+    == counts([10, 30, 0, 0], [0, 10, 14, 16])
+  expect balance(counts([20, 5, 0, 0], [1, 8, 7, 10]), :ons) == counts([20, 5, 0, 0], [0, 8, 7, 10])
+}
+
+test "even trusted ons are taken away if nobody was counted off after them, and only those" {
+  expect balance(counts([9, 0, 2], [0, 2, 4]), :ons) == counts([9, 0, 0], [0, 3, 6])
+  expect balance(counts([30, 2, 1, 0], [0, 28, 0, 0]), :ons) == counts([30, 0, 0, 0], [0, 30, 0, 0])
 }
 
 test "corrections in opposite directions don't cancel" {
@@ -69,12 +88,14 @@ test "corrections in opposite directions don't cancel" {
 
 test "any counts become a trip that could have happened" (stops: List<(u16, u16)>) {
   trip = counts(stops.map(stop => Size(stop.0)), stops.map(stop => Size(stop.1)))
-  corrected = balance(trip)
-  expect could_have_happened(corrected)
-  expect balance(corrected) == corrected
-  for stop in 0..stops.size {
-    expect trip.ons[stop] > 0 or corrected.ons[stop] == 0
-    expect trip.offs[stop] > 0 or corrected.offs[stop] == 0
+  for trust in Trust.all {
+    corrected = balance(trip, trust)
+    expect could_have_happened(corrected)
+    expect balance(corrected, trust) == corrected
+    for stop in 0..stops.size {
+      expect trip.ons[stop] > 0 or corrected.ons[stop] == 0
+      expect trip.offs[stop] > 0 or corrected.offs[stop] == 0
+    }
   }
 }
 
@@ -83,7 +104,8 @@ type ShortTrip = List<(Few, Few)> where it.size <= 8
 
 test "no smaller correction would do" (stops: ShortTrip) {
   trip = counts(stops.map(stop => Size(stop.0)), stops.map(stop => Size(stop.1)))
-  expect correction(trip, balance(trip)) == least_correction_by_search(trip)
+  least = least_correction_by_search(trip)
+  for trust in Trust.all { expect correction(trip, balance(trip, trust)) == least }
 }
 
 test "where one scaling is enough, each count is within a person of its exact share" (
@@ -96,7 +118,7 @@ test "where one scaling is enough, each count is within a person of its exact sh
     List.filled(ons.size, Size(0)) + offs.map(off => Size(off)),
   )
 
-  corrected = balance(trip)
+  corrected = balance(trip, :neither)
   (on, off, total) = (F64(trip.ons.sum()), F64(trip.offs.sum()), F64(corrected.ons.sum()))
   if on == 0.0 or off == 0.0 { return }
   expect (total - 2.0 * on * off / (on + off)).abs() <= 0.5
@@ -108,10 +130,12 @@ test "where one scaling is enough, each count is within a person of its exact sh
 
 test "a trip is cut only where one scaling would leave a negative load" {
   // The raw load is -2 at the second stop, but scaling the whole trip mends that.
-  expect balance(counts([20, 0, 20, 0], [0, 22, 0, 38])) == counts([24, 0, 24, 0], [0, 18, 0, 30])
+  expect balance(counts([20, 0, 20, 0], [0, 22, 0, 38]), :neither)
+    == counts([24, 0, 24, 0], [0, 18, 0, 30])
 
   // Here it wouldn't, so each half meets at its own total.
-  expect balance(counts([20, 0, 60, 0], [0, 30, 0, 40])) == counts([24, 0, 48, 0], [0, 24, 0, 48])
+  expect balance(counts([20, 0, 60, 0], [0, 30, 0, 40]), :neither)
+    == counts([24, 0, 48, 0], [0, 24, 0, 48])
 }
 
 // The ons at one stop, or the offs at one, with what they were corrected to.
@@ -151,7 +175,7 @@ fn runs_by_joining(trip: Counts, corrected: Counts) -> List<List<Door>> {
 }
 
 fn expect_proportional(trip: Counts) {
-  for run in runs_by_joining(trip, balance(trip)) {
+  for run in runs_by_joining(trip, balance(trip, :neither)) {
     (on, off) = (F64(counted_in(run, true)), F64(counted_in(run, false)))
     total = run.filter(door => door.is_on).sum(door => door.corrected)
     expect run.sum(door => door.corrected) == 2 * total
@@ -163,6 +187,21 @@ fn expect_proportional(trip: Counts) {
     for door in run {
       whole = max(counted_in(run, door.is_on), 1)
       expect (door.corrected * whole - door.counted * total).abs() < whole
+    }
+  }
+
+  // With the ons trusted, the runs are the same, and each one's offs meet its ons.
+  for run in runs_by_joining(trip, balance(trip, :ons)) {
+    (on, off) = (counted_in(run, true), counted_in(run, false))
+    expect run.sum(door => if door.is_on { door.corrected } else { -door.corrected }) == 0
+    for door in run {
+      if off == 0 {
+        expect door.corrected == 0
+      } else if door.is_on {
+        expect door.corrected == door.counted
+      } else {
+        expect (door.corrected * off - door.counted * on).abs() < off
+      }
     }
   }
 }

@@ -66,7 +66,7 @@ pub fn routes_in(text: Str) -> List<Route> {
 
 fn corrected(take visits: List<Visit>) -> List<Visit> {
   raw = Counts { ons: visits.map(visit => visit.on), offs: visits.map(visit => visit.off) }
-  counts = balance.balance(raw)
+  counts = balance.balance(raw, :neither)
   for at in 0..visits.size {
     (visits[at].new_on, visits[at].new_off) = (counts.ons[at], counts.offs[at])
   }

@@ -35,7 +35,7 @@ pub type Trip {
   claim @stops.size == @raw.ons.size == @corrected.ons.size == @loads.size
   claim is_rising(@stops)
   claim balance.is_consistent(@corrected)
-  claim balance.is_proportional(@raw, @corrected)
+  claim balance.is_proportional(@raw, @corrected, :neither)
   claim balance.keeps_zeros(@raw.ons, @corrected.ons)
     and balance.keeps_zeros(@raw.offs, @corrected.offs)
   claim if balance.is_consistent(@raw) { @corrected == @raw }
@@ -72,7 +72,7 @@ pub fn Trip.new(take departure: Departure, take stops: List<Size>, take raw: Cou
     }
   }
 
-  corrected = balance.balance(raw)
+  corrected = balance.balance(raw, :neither)
   Trip {
     loads: running_loads(raw, corrected),
     people_counted: raw.ons.sum() + raw.offs.sum(),

@@ -153,16 +153,17 @@ proof fn add_run(
   run_ons: [Size],
   run_offs: [Size],
   cuts: [Int],
+  trust: Trust,
 ) {
   spec start = new_ons.size
   spec end = start + run_ons.size
 
   require start < end <= ons.size and run_ons.size == run_offs.size
-  require is_scaled_in_runs(ons, offs, new_ons, new_offs, cuts)
+  require is_scaled_in_runs(ons, offs, new_ons, new_offs, cuts, trust)
   require last_cut_is_needed(ons, offs, cuts)
-  require is_one_scaling(ons[start..end], offs[start..end], run_ons, run_offs)
+  require is_one_scaling(ons[start..end], offs[start..end], run_ons, run_offs, trust)
 
-  claim is_scaled_in_runs(ons, offs, new_ons + run_ons, new_offs + run_offs, cuts + [end])
+  claim is_scaled_in_runs(ons, offs, new_ons + run_ons, new_offs + run_offs, cuts + [end], trust)
 }
 
 // Distances
