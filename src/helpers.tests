@@ -1,5 +1,6 @@
 // Small surveys that the tests of the app, its screens and the report share.
 import ./app { App, CrowdedLoad, Limits }
+import ./balance { Trust }
 import ./report
 import ./route { Route }
 import ./survey { Survey }
@@ -18,19 +19,19 @@ const trips: List<(Text, Text, List<(Int, Int)>)> = [
   ("9", "2026-03-04,08:00", [(5, 0), (0, 5)]),
 ]
 
-fn routes_of(csv_text: Str) -> List<Route> {
+fn routes_of(csv_text: Str, trust: Trust) -> List<Route> {
   var counts = Survey.new()
   counts.add_csv(csv_text) catch e { panic("{e.message()}") }
-  counts.into_routes()
+  counts.into_routes(trust)
 }
 
-pub fn app_of(csv_text: Str, crowded: CrowdedLoad = 50) -> App {
-  App.new(routes_of(csv_text), Limits { allowance: 10, crowded })
+pub fn app_of(csv_text: Str, crowded: CrowdedLoad = 50, trust: Trust = :neither) -> App {
+  App.new(routes_of(csv_text, trust), Limits { allowance: 10, crowded })
 }
 
-pub fn report_of(csv_text: Str, limits: Limits) -> Text {
+pub fn report_of(csv_text: Str, limits: Limits, trust: Trust = :neither) -> Text {
   var output = List<u8>()
-  report.write(routes_of(csv_text), limits, piece => output.extend(piece))
+  report.write(routes_of(csv_text, trust), limits, piece => output.extend(piece))
   output.into_text() else panic("the report isn't UTF-8")
 }
 
@@ -64,6 +65,27 @@ pub fn timetabled_counts() -> Text {
   for (departure, counts) in visits {
     for at, stop in ["1,Depot", "2,Mill", "3,Quay"] {
       if not counts[at].is_empty() { text.add("7,2026-03-{departure},{stop},{counts[at]}\n") }
+    }
+  }
+
+  text
+}
+
+// One departure of route 7, whose offs are too few, too many or too early on all but the last day.
+pub fn ticket_machine_counts() -> Text {
+  visits = [
+    ("02", ["40,0", "12,0", "0,18", "0,27"]),
+    ("03", ["50,0", "0,10", "0,17", "0,27"]),
+    ("04", ["10,0", "30,14", "0,12", "0,14"]),
+    ("05", ["20,1", "5,8", "0,7", "0,10"]),
+    ("06", ["90,0", "0,30", "0,20", "0,20"]),
+    ("09", ["30,0", "5,10", "0,5", "0,20"]),
+  ]
+
+  var text = "route,date,departure,sequence,stop,on,off\n"
+  for (day, counts) in visits {
+    for at, stop in ["1,Depot", "2,Mill", "3,Market", "4,Quay"] {
+      text.add("7,2026-03-{day},07:10,{stop},{counts[at]}\n")
     }
   }
 

@@ -8,6 +8,7 @@ import screen_io { ScreenIo }
 import terminal
 import extra/term_ui as ui
 import ./app { App, CrowdedLoad, Limits }
+import ./balance { Trust }
 import ./report
 import ./route { Route }
 import ./sample
@@ -17,10 +18,14 @@ import ./view
 
 // Shows how full the buses were, from counts of people getting on and off. Each FILE is CSV with
 // the columns route, date, departure, sequence, stop, on and off.
+// Use --trust-ons when the ons come from ticket machines and only the offs are counted by eye, so
+// that missed offs don't make the buses look emptier than they were. Ons after which nobody was
+// counted off are still taken away.
 data Options {
   files: List<cli.File>,
   allow: Allowance = 10,      // exclude a trip if more than this much of its counts must change
   crowded: CrowdedLoad = 50,  // call a bus crowded with this many aboard
+  trust_ons: Bool,            // keep the ons as counted, and scale the offs to meet them
   report: Bool,               // print each departure's loads as CSV, and exit
   sample: Bool,               // print a made-up month of counts, and exit
 }
@@ -36,7 +41,7 @@ const time_to_stop = 5s
 
 type LoadFailure { message: LogLine }
 
-fn load(files: [cli.File]) -> List<Route> {
+fn load(files: [cli.File], trust: Trust) -> List<Route> {
   var counts = Survey.new()
   for file in files {
     text = io.read_text(file.path()) catch e { fail LoadFailure { message: "busload: {e}" } }
@@ -45,7 +50,7 @@ fn load(files: [cli.File]) -> List<Route> {
     }
   }
 
-  routes = counts.into_routes()
+  routes = counts.into_routes(trust)
   if routes.is_empty() {
     fail LoadFailure { message: "busload: there are no counts to show" }
   }
@@ -75,7 +80,8 @@ fn main() -> u8 {
     return 0
   }
 
-  routes = load(options.files) catch failure { return io.report(1, failure.message) }
+  trust: Trust = if options.trust_ons { :ons } else { :neither }
+  routes = load(options.files, trust) catch failure { return io.report(1, failure.message) }
   limits = Limits { allowance: options.allow, crowded: options.crowded }
   if options.report {
     io.with_stdout(add => report.write(routes, limits, add)) catch e {

@@ -108,6 +108,22 @@ test "--report needs no terminal, and obeys --allow and --crowded" {
   expect Stdout.out.utf8_lossy().cut('\n').1 == "7,,Mon-Fri,08:00,1,Mill,{figures}\n"
 }
 
+test "--trust-ons covers every file and route" {
+  run_as_written()
+  Env.arguments =
+    "--report --allow 20 march.csv --trust-ons nine.csv".words().map(word => Text(word))
+  Fs.files["nine.csv"] = copy counts.replace("7,", "9,").bytes
+  expect main() == 0
+  expect Stdout.out.utf8_lossy().lines()[1..]
+    == ["7,,Mon-Fri,08:00,1,Mill,1,0,12,0,12,0", "9,,Mon-Fri,08:00,1,Mill,1,0,12,0,12,0"]
+}
+
+test "--trust-ons does nothing to --sample" {
+  run_as_written()
+  Env.arguments = ["--sample", "--trust-ons"]
+  expect main() == 0 and Stdout.out.utf8_lossy() == sample.month()
+}
+
 test "--report prints nothing if any counts are bad" {
   run_as_written()
   Env.arguments = ["--report", "march.csv", "march.csv"]

@@ -2,7 +2,7 @@
 // that it shares with the program is `balance`, which has its own claims and models.
 import random
 import time
-import ./balance { Counts }
+import ./balance { Counts, Trust }
 
 // Made-up counts for two routes, in the sample's columns and in no order. They have short trips,
 // skipped stops, buses that leave together, and counts that are right, nearly right or far off.
@@ -39,7 +39,7 @@ pub data Route { name: Text, sequences: List<Int>, trips: List<Trip> }
 
 fn number(text: Str) -> Size { Size(text.to_int() else panic("{text} isn't a number")) }
 
-pub fn routes_in(text: Str) -> List<Route> {
+pub fn routes_in(text: Str, trust: Trust = :neither) -> List<Route> {
   var routes = Map<Text, Map<(Text, Int, Text), List<Visit>>>()
   for line in text.lines()[1..] {
     cells = line.split(',').list()
@@ -59,14 +59,14 @@ pub fn routes_in(text: Str) -> List<Route> {
       date: time.Date.parse(trip.key.0) else panic("it isn't a date"),
       seconds: trip.key.1,
       label: trip.key.2,
-      visits: corrected(trip.value.sorted_by(visit => visit.sequence)),
+      visits: corrected(trip.value.sorted_by(visit => visit.sequence), trust),
     }),
   })
 }
 
-fn corrected(take visits: List<Visit>) -> List<Visit> {
+fn corrected(take visits: List<Visit>, trust: Trust) -> List<Visit> {
   raw = Counts { ons: visits.map(visit => visit.on), offs: visits.map(visit => visit.off) }
-  counts = balance.balance(raw, :neither)
+  counts = balance.balance(raw, trust)
   for at in 0..visits.size {
     (visits[at].new_on, visits[at].new_off) = (counts.ons[at], counts.offs[at])
   }

@@ -1,11 +1,17 @@
-import ./helpers { report_of, timetabled_counts }
+import ./balance { Trust }
+import ./helpers { report_of, ticket_machine_counts, timetabled_counts }
 import ./model
 import ./sample
 import ./trip { Allowance }
 
 // The report's lines, after its heading.
-fn lines_for(counts: Str, allowance: Allowance = 10, crowded: app.CrowdedLoad = 50) -> List<Text> {
-  lines = report_of(counts, Limits { allowance, crowded }).lines().map(line => Text(line))
+fn lines_for(
+  counts: Str,
+  allowance: Allowance = 10,
+  crowded: app.CrowdedLoad = 50,
+  trust: Trust = :neither,
+) -> List<Text> {
+  lines = report_of(counts, Limits { allowance, crowded }, trust).lines().map(line => Text(line))
   expect lines[0]
     == "route,direction,days,departure,sequence,stop,"
       + "trips,excluded,average,corrected_percent,busy_day,crowded_trips"
@@ -30,6 +36,19 @@ test "the figures follow the allowance and the limit for crowding" {
     "7,,Mon-Fri,07:10,2,Mill,8,0,35,7,45,1",
   ]
   expect lines[2..] == lines_for(timetabled_counts())[2..]
+}
+
+test "the figures follow whether the ons are trusted" {
+  expect lines_for(ticket_machine_counts(), trust: :ons) == [
+    "7,,Mon-Fri,07:10,1,Depot,5,1,30,1,50,1",
+    "7,,Mon-Fri,07:10,2,Mill,5,1,33,4,52,1",
+    "7,,Mon-Fri,07:10,3,Market,5,1,20,8,31,0",
+  ]
+  expect lines_for(ticket_machine_counts()) == [
+    "7,,Mon-Fri,07:10,1,Depot,5,1,30,6,52,1",
+    "7,,Mon-Fri,07:10,2,Mill,5,1,32,6,48,0",
+    "7,,Mon-Fri,07:10,3,Market,5,1,20,10,29,0",
+  ]
 }
 
 const header = "route,direction,trip,date,departure,sequence,stop,on,off\n"
@@ -58,9 +77,9 @@ test "a route with one stop has no legs" {
   expect lines_for(header + "7,,,2026-03-02,07:00,1,Mill,0,0").is_empty()
 }
 
-fn model_lines(counts: Str, allowance: Int, crowded: Int) -> List<Text> {
+fn model_lines(counts: Str, allowance: Int, crowded: Int, trust: Trust) -> List<Text> {
   var lines = List<Text>()
-  for route in model.routes_in(counts) {
+  for route in model.routes_in(counts, trust) {
     busy_rows = route.slot_rows(model.Summary { by_departure: true, by_busy_day: true }, allowance)
     for at, row in route.slot_rows(model.Summary { by_departure: true }, allowance) {
       first = row.trips[0]
@@ -88,7 +107,9 @@ test "the report agrees with the model that the screens are compared with" (
   allowance: Allowance,
 ) {
   counts = model.drawn_survey(seed)
-  expect lines_for(counts, allowance, 40) == model_lines(counts, allowance, 40)
+  for trust in Trust.all {
+    expect lines_for(counts, allowance, 40, trust) == model_lines(counts, allowance, 40, trust)
+  }
 }
 
 test "the sample's report shows the crowded 17:00 to Heath Gate" {

@@ -2,7 +2,7 @@
 import csv
 import time
 import unicode
-import ./balance { Counts }
+import ./balance { Counts, Trust }
 import ./route { Route, RouteKey, Stop }
 import ./trip { Departure, Seconds, Trip, max_people }
 
@@ -183,30 +183,33 @@ spec fn has_trips(built: Route, rows: RouteRows) -> Bool {
 }
 
 // Balances every trip. The routes are in the order in which they first appeared.
-pub fn Survey.into_routes(take self) -> List<Route> {
+pub fn Survey.into_routes(take self, trust: Trust) -> List<Route> {
   claim result.size == (old @routes).size
   claim every at, entry in (old @routes).entry_list() {
     result[at].key == entry.key and has_trips(result[at], entry.value)
   }
 
   claim every built in result { is_in_sequence(built.stops) }
+  claim every built in result { built.trips.all(one => one.trust == trust) }
 
-  @routes.map((key, rows) => build_route(key, rows))
+  @routes.map((key, rows) => build_route(key, rows, trust))
 }
 
-fn build_route(key: RouteKey, rows: RouteRows) -> Route {
+fn build_route(key: RouteKey, rows: RouteRows, trust: Trust) -> Route {
   claim result.key == key and is_in_sequence(result.stops) and has_trips(result, rows)
+  claim result.trips.all(one => one.trust == trust)
 
   var stops = rows.stops.map((sequence, stop_name) => Stop { sequence, name: stop_name })
   stops.sort_by(stop => stop.sequence)
-  trips = rows.trips.map((departure, trip_rows) => build_trip(departure, trip_rows, stops))
+  trips = rows.trips.map((departure, trip_rows) => build_trip(departure, trip_rows, stops, trust))
   Route.new(key, stops, trips)
 }
 
-fn build_trip(departure: Departure, rows: TripRows, stops: [Stop]) -> Trip {
+fn build_trip(departure: Departure, rows: TripRows, stops: [Stop], trust: Trust) -> Trip {
   proved require is_in_sequence(stops)
   proved require every sequence, _ in rows.visits { stops.any(stop => stop.sequence == sequence) }
   claim result.departure == departure and has_visits(result, stops, rows.visits)
+  claim result.trust == trust
 
   visits = rows.visits.entry_list().sorted_by(visit => visit.key)
   served: List<Size> = visits.map(visit => stops.partition_point(stop => stop.sequence < visit.key))
@@ -215,5 +218,5 @@ fn build_trip(departure: Departure, rows: TripRows, stops: [Stop]) -> Trip {
     offs: visits.map(visit => visit.value.off),
   }
 
-  Trip.new(departure, served, raw)
+  Trip.new(departure, served, raw, trust)
 }

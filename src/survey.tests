@@ -3,7 +3,7 @@ const header = "route,date,departure,sequence,stop,on,off\n"
 fn routes_in(files: [Str]) -> List<Route> {
   var survey = Survey.new()
   for text in files { survey.add_csv(text) }
-  survey.into_routes()
+  survey.into_routes(:neither)
 }
 
 fn complaint(text: Str) -> Text {

@@ -1,6 +1,6 @@
 // One run of one bus: what was counted, what that's corrected to, and the load along the way.
 import time
-import ./balance { Counts }
+import ./balance { Counts, Trust }
 
 // Beyond this many ons and offs in one trip, balancing could overflow.
 pub const max_people = 1_000_000_000
@@ -23,6 +23,7 @@ pub fn Load.shift(self) -> Size { (@people - @raw).abs() }
 
 pub type Trip {
   pub readonly departure: Departure,
+  pub readonly trust: Trust,
   // The positions on the route of the stops that were served. The other lists have an item for
   // each of these.
   pub readonly stops: List<Size>,
@@ -35,7 +36,7 @@ pub type Trip {
   claim @stops.size == @raw.ons.size == @corrected.ons.size == @loads.size
   claim is_rising(@stops)
   claim balance.is_consistent(@corrected)
-  claim balance.is_proportional(@raw, @corrected, :neither)
+  claim balance.is_proportional(@raw, @corrected, @trust)
   claim balance.keeps_zeros(@raw.ons, @corrected.ons)
     and balance.keeps_zeros(@raw.offs, @corrected.offs)
   claim if balance.is_consistent(@raw) { @corrected == @raw }
@@ -57,10 +58,16 @@ pub spec fn aboard_after(counts: Counts, visit: Int) -> Int {
   counts.ons[..visit + 1].sum() - counts.offs[..visit + 1].sum()
 }
 
-pub fn Trip.new(take departure: Departure, take stops: List<Size>, take raw: Counts) -> Trip {
+pub fn Trip.new(
+  take departure: Departure,
+  take stops: List<Size>,
+  take raw: Counts,
+  trust: Trust,
+) -> Trip {
   require stops.size == raw.ons.size
   require every visit in 1..stops.size { stops[visit - 1] < stops[visit] }
   claim result.raw == raw and result.stops == stops and result.departure == departure
+  claim result.trust == trust
 
   // A trip is never excluded if there's any consistent version of it within the allowance.
   claim every other: Counts, allowance: Allowance {
@@ -72,12 +79,13 @@ pub fn Trip.new(take departure: Departure, take stops: List<Size>, take raw: Cou
     }
   }
 
-  corrected = balance.balance(raw, :neither)
+  corrected = balance.balance(raw, trust)
   Trip {
     loads: running_loads(raw, corrected),
     people_counted: raw.ons.sum() + raw.offs.sum(),
     people_changed: balance.correction(raw, corrected),
     departure,
+    trust,
     stops,
     raw,
     corrected,

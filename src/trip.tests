@@ -1,6 +1,6 @@
-fn trip_of(stops: List<Size>, ons: List<Size>, offs: List<Size>) -> Trip {
+fn trip_of(stops: List<Size>, ons: List<Size>, offs: List<Size>, trust: Trust = :neither) -> Trip {
   date = time.Date { year: 2026, month: 3, day: 2 }
-  Trip.new(Departure { date, time: 0 }, stops, Counts { ons, offs })
+  Trip.new(Departure { date, time: 0 }, stops, Counts { ons, offs }, trust)
 }
 
 test "each load is kept beside the one that the raw counts give" {
@@ -28,7 +28,7 @@ test "a short trip has loads only where it runs, including past a stop that it s
 
 test "the largest counts don't overflow" {
   on = each(0, 1, max_people / 2, max_people - 1, max_people)
-  trip = trip_of([0, 1], [on, 0], [0, max_people - on])
+  trip = trip_of([0, 1], [on, 0], [0, max_people - on], each(Trust.all))
   expect trip.people_changed == (2 * on - max_people).abs() and trip.is_usable(100)
 }
 

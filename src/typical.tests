@@ -4,7 +4,7 @@ import ./balance { Counts }
 // March 2026 begins on a Sunday.
 fn trip_at(day: time.Day, minute: Int, ons: List<Size>, offs: List<Size>) -> Trip {
   departure = Departure { date: time.Date { year: 2026, month: 3, day }, time: 60 * minute }
-  Trip.new(departure, List.filled_by(ons.size, stop => stop), Counts { ons, offs })
+  Trip.new(departure, List.filled_by(ons.size, stop => stop), Counts { ons, offs }, :neither)
 }
 
 fn carrying(on: Size, off: Size) -> Trip { trip_at(2, 0, [on, 0], [0, off]) }
@@ -30,7 +30,12 @@ test "a departure has the trips of one minute on one kind of day, whatever their
   trips = [(2, 59, ""), (2, 60, "a"), (2, 60, "b"), (3, 119, ""), (3, 120, ""), (7, 60, "a")].map(
     ((day, seconds, label)) => {
       date = time.Date { year: 2026, month: 3, day }
-      Trip.new(Departure { date, time: seconds, label }, [0], Counts { ons: [0], offs: [0] })
+      Trip.new(
+        Departure { date, time: seconds, label },
+        [0],
+        Counts { ons: [0], offs: [0] },
+        :neither,
+      )
     }
   )
   expect slots_of(trips, :departures) == [
