@@ -7,11 +7,16 @@ import ./typical { Tally }
 import ./words
 
 // Enough for a date, a time and the start of a trip's label.
-const min_name_width = 25
+pub const min_name_width = 25
 
 // A long name is shortened, so that it can't push the figures after it off the screen.
-pub fn named_line(name: Str, figures: [Run], columns: Size) -> List<Run> {
-  room = max(columns - tui.row_width(figures), min_name_width)
+pub fn named_line(
+  name: Str,
+  figures: [Run],
+  columns: Size,
+  min_width: Size = min_name_width,
+) -> List<Run> {
+  room = max(columns - tui.row_width(figures), min_width)
   [Run { text: tui.truncate(name, room), style: palette.strong }] + figures
 }
 

@@ -118,6 +118,14 @@ test "--trust-ons covers every file and route" {
     == ["7,,Mon-Fri,08:00,1,Mill,1,0,12,0,12,0", "9,,Mon-Fri,08:00,1,Mill,1,0,12,0,12,0"]
 }
 
+test "the screen follows --trust-ons, and says so" {
+  run_as_written()
+  Env.arguments = ["--trust-ons", "march.csv"]
+  Stdin.after(1s, "q")
+  expect main() == 0
+  expect last_screen().lines()[0].contains("ons trusted") and last_screen().contains("12 aboard")
+}
+
 test "--trust-ons does nothing to --sample" {
   run_as_written()
   Env.arguments = ["--sample", "--trust-ons"]

@@ -68,11 +68,16 @@ fn handle_keys(edit app: App, page: Size) {
 fn title(app: App, columns: Size) {
   trips = app.route().trips
   excluded = trips.count(trip => not trip.is_usable(app.limits.allowance))
+  mark = if app.trip().trust is :ons { "  ons trusted" } else { "" }
   figures = [
     Run { text: " ({app.route_index + 1}/{app.route_count()})", style: palette.muted },
+    Run { text: mark, style: palette.strong },
     Run { text: "  {trips.size.with_noun("trip", "trips")}, {excluded.with_commas()} excluded" },
     Run { text: " (over {app.limits.allowance}%)", style: palette.muted },
   ]
 
-  ui.styled_text(caption.named_line("Route {app.route().name()}", figures, columns), wraps: false)
+  // The mark takes its room from a long name, and not from the figures.
+  min_width = caption.min_name_width - mark.size
+  line = caption.named_line("Route {app.route().name()}", figures, columns, min_width)
+  ui.styled_text(line, wraps: false)
 }

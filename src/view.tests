@@ -1,6 +1,7 @@
 // A Session runs the view with no terminal.
 import time
-import ./helpers { app_of, small_app, timetabled_counts }
+import ./balance { Trust }
+import ./helpers { app_of, small_app, ticket_machine_counts, timetabled_counts }
 import ./model
 import ./sample
 
@@ -369,6 +370,76 @@ test "at 80 by 24, the captions of the sample's 17:00 to Heath Gate can be read,
   expect help.contains("Esc to close this.")
 }
 
+fn screen_of(take state: App, typed: Str) -> List<Text> {
+  var session = ui.Session.new((80, 24))
+  session.send_keys(typed, uses_alt: false)
+  render(edit session, edit state).text().lines().map(line => Text(line.trim_end()))
+}
+
+fn trusted_lines(typed: Str) -> List<Text> {
+  screen_of(app_of(ticket_machine_counts(), trust: :ons), typed)
+}
+
+test "with the ons trusted, the offs take the whole correction" {
+  expect trusted_lines("")[4..10].join("\n") == """
+    Mon  2 Mar 07:10    8%  40  52  31▁  ·
+    Tue  3 Mar 07:10    4%  50  41▁ 25▁  ·
+    Wed  4 Mar 07:10   10%  10  30▁ 16▁  ·
+    Thu  5 Mar 07:10    2%  20▁ 17▁ 10▁  ·
+    Fri  6 Mar 07:10 ✗ 13%  90  51▁ 26▄  ·
+    Mon  9 Mar 07:10        30  25  20   ·
+    """
+  expect trusted_lines("l")[20] == "52 aboard, raw 52, as counted: Mill → Market"
+  expect trusted_lines("ll")[20] == "31 aboard, raw 34, 10% rests on corrections: Market → Quay"
+  expect trusted_lines("jj")[21].ends_with("balanced by changing 8 of 80 ons and offs (10%)")
+}
+
+test "c and one trip's figures follow the trusted ons" {
+  expect trusted_lines("c")[20].starts_with("52 aboard")
+  expect trusted_lines("c")[23] == "Crowded stretch 1 of 2"
+  for (typed, offs) in [
+    ("c+", [0, 0, 21, 31]),
+    ("j+", [0, 9, 16, 25]),
+    ("jj+", [0, 10, 14, 16]),
+    ("jjj+", [0, 8, 7, 10]),
+  ] {
+    expect trusted_lines(typed)[4..8].filter_map(line => line[42..47].trim().to_int()) == offs
+  }
+}
+
+test "averages, busy days and the counts of crowded trips follow the trusted ons" {
+  expect trusted_lines("t")[4..6] == ["Mon-Fri 07:10      5/6  30▁ 33▁ 20▁  ·", ""]
+  expect trusted_lines("tb")[4] == "Mon-Fri 07:10      5/6  50  52  31▁  ·"
+  expect trusted_lines("tl")[21] == "1 of 5 trips crowded on this leg, and 2 of 5 anywhere"
+}
+
+test "the top line says that the ons are trusted, at every zoom" {
+  expect trusted_lines(each("", "+", "-", "t", "tb"))[0]
+    == "Route 7 (1/1)  ons trusted  6 trips, 1 excluded (over 10%)"
+}
+
+test "unless the ons are trusted, they share the correction, and the top line has no mark" {
+  lines = screen_of(app_of(ticket_machine_counts()), "")
+  expect lines[0] == "Route 7 (1/1)  6 trips, 1 excluded (over 10%)"
+  expect lines[4] == "Mon  2 Mar 07:10    8%  37▁ 48▁ 29▁  ·"
+}
+
+test "at 80 columns, the sample's top line loses nothing to the mark" {
+  typed = each("", "\t") + each("", "<", ">").repeat(90)
+  expect screen_of(app_of(sample.month(), trust: :ons), typed)[0]
+    == screen_of(app_of(sample.month()), typed)[0].replace(")  ", ")  ons trusted  ")
+}
+
+test "a long route name makes room for the mark and for large figures" {
+  var text = "route,trip,date,departure,sequence,stop,on,off\n"
+  for bus in 0..1000 {
+    text.add("7 to the Airport's North Terminal,{bus},2026-03-02,7:00,1,A,1,0\n")
+  }
+
+  expect screen_of(app_of(text, trust: :ons), "")[0]
+    == "Route 7 to the Airpo… (1/1)  ons trusted  1,000 trips, 1,000 excluded (over 10%)"
+}
+
 const all_keys = "hjklgG[]\t +-cCxXtbv<>?"
 
 test "any keys can be typed on a screen of any size" (choices: List<u8>, columns: u8, rows: u8) {
@@ -653,9 +724,15 @@ fn expect_how_often(
 }
 
 // Types each key in turn, and checks all the figures, marks and red cells that it leads to.
-fn expect_true_screens(text: Str, crowded: app.CrowdedLoad, typed: Str, size: (Int, Int)) {
-  routes = model.routes_in(text)
-  var state = app_of(text, crowded), session = ui.Session.new(size), chosen = Choices {}
+fn expect_true_screens(
+  text: Str,
+  crowded: app.CrowdedLoad,
+  typed: Str,
+  size: (Int, Int),
+  trust: Trust,
+) {
+  routes = model.routes_in(text, trust)
+  var state = app_of(text, crowded, trust), session = ui.Session.new(size), chosen = Choices {}
   for at in 0..typed.size {
     session.send_keys(typed[at..at + 1])
     chosen.follow(typed[at..at + 1], routes.size, state.zoom is :slots)
@@ -669,11 +746,14 @@ fn expect_true_screens(text: Str, crowded: app.CrowdedLoad, typed: Str, size: (I
       trips
     }
 
-    screen = frame.text()
-    expect screen.lines()[0].trim_end()
-      == "Route {route.name} ({chosen.route + 1}/{routes.size})  "
-        + "{trips.size.with_noun("trip", "trips")}, {trips.count(row => row.is_excluded)} excluded"
+    name = "Route {route.name} ({chosen.route + 1}/{routes.size})"
+    figures =
+      "{trips.size.with_noun("trip", "trips")}, {trips.count(row => row.is_excluded)} excluded"
         + " (over {chosen.allowance}%)"
+    expect frame.text().lines()[0].trim_end() == match trust {
+      :neither => "{name}  {figures}"
+      :ons => tui.truncate("{name}  ons trusted  {figures}", frame.columns)
+    }
 
     expect_caption(frame, state, rows[state.row()], chosen)
     if state.zoom is :slots {
@@ -696,12 +776,14 @@ test "after any keys, the screen agrees with the counts in the file" (seed: u64,
 
   // Whatever was drawn, it ends by visiting each zoom. The small screen has to pan both ways.
   for size in [(80, 24), (51, 12)] {
-    expect_true_screens(model.drawn_survey(seed), 40, typed + "--l<+jv+jtjbvt", size)
+    for trust in Trust.all {
+      expect_true_screens(model.drawn_survey(seed), 40, typed + "--l<+jv+jtjbvt", size, trust)
+    }
   }
 }
 
 test "the sample month's screens agree with its counts" {
-  expect_true_screens(sample.month(), 50, "c]x+X--cv<G\tv+Ctcbc]\tvtx", (100, 60))
+  expect_true_screens(sample.month(), 50, "c]x+X--cv<G\tv+Ctcbc]\tvtx", (100, 60), each(Trust.all))
 }
 
 test "going down the landscape shows every trip, whatever is excluded" (seed: u64) {
