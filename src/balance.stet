@@ -123,10 +123,18 @@ pub spec fn is_proportional(counted: Counts, corrected: Counts, trust: Trust) ->
   }
 }
 
+// Each stop's ons are as counted, unless nobody was counted off at any later stop.
+pub spec fn keeps_ons(counted: Counts, corrected: Counts) -> Bool {
+  counted.ons.size == corrected.ons.size and every stop, on in counted.ons {
+    corrected.ons[stop] == if counted.offs[stop + 1..].sum() > 0 { on } else { 0 }
+  }
+}
+
 pub fn balance(counted: Counts, trust: Trust) -> Counts {
   claim result.ons.size == counted.ons.size
   claim is_consistent(result)
   claim is_proportional(counted, result, trust)
+  claim if trust is :ons { keeps_ons(counted, result) }
   claim if is_consistent(counted) { result == counted }
   claim people_changed(counted, result) <= counted.ons.sum() + counted.offs.sum()
 
@@ -172,6 +180,13 @@ pub fn balance(counted: Counts, trust: Trust) -> Counts {
   corrected
 }
 
+// Trusting the ons never changes the size of a trip's correction, so the same trips are excluded.
+pub proof fn trust_keeps_correction(counted: Counts) {
+  claim if balance(counted, :ons) returns trusted and balance(counted, :neither) returns usual {
+    people_changed(counted, trusted) == people_changed(counted, usual)
+  }
+}
+
 // The number of people who were added to a count or taken from one.
 pub fn correction(counted: Counts, corrected: Counts) -> Size {
   require counted.ons.size == corrected.ons.size
@@ -194,6 +209,7 @@ fn balance_pairs(pairs: Counts, trust: Trust) -> Counts {
   claim result.ons.size == pairs.ons.size
   claim is_balanced(result.ons, result.offs)
   claim keeps_zeros(pairs.ons, result.ons) and keeps_zeros(pairs.offs, result.offs)
+  claim if trust is :ons { keeps_paired_ons(pairs.ons, pairs.offs, result.ons) }
   claim any turn in 0..=pairs.ons.size {
     people_changed(pairs, result) == unavoidable(pairs.ons, pairs.offs, turn)
   }
@@ -215,6 +231,7 @@ fn balance_pairs(pairs: Counts, trust: Trust) -> Counts {
     // Once a run has had too many ons, no later one can have too many offs.
     invariant turn == ons.size or is_never_overdrawn(pairs.ons[ons.size..], pairs.offs[ons.size..])
     invariant is_scaled_in_runs(pairs.ons, pairs.offs, ons, offs, cuts.at, trust)
+    invariant if trust is :ons { keeps_paired_ons(pairs.ons, pairs.offs, ons) }
 
     // Each run ends at the last point with the highest ratio, so the cut after it is needed
     // wherever the next run ends.
@@ -233,6 +250,10 @@ fn balance_pairs(pairs: Counts, trust: Trust) -> Counts {
     spec turn = if has_extra_offs { end } else { turn }
     proof next_cut_is_needed(pairs.ons, pairs.offs, cuts.at, end)
     proof add_run(pairs.ons, pairs.offs, ons, offs, run.ons, run.offs, cuts.at, trust)
+    prove if trust is :ons { keeps_paired_ons(pairs.ons, pairs.offs, ons + run.ons) } by {
+      add_trusted_ons(pairs.ons, pairs.offs, ons, run.ons)
+    }
+
     spec cuts = Cuts { at: cuts.at + [end] }
     ons.append(run.ons)
     offs.append(run.offs)
@@ -252,6 +273,7 @@ fn first_run_size(ons: [Size], offs: [Size]) -> Size {
   }
 
   claim ratios_fall_after(ons, offs, result, ons.size)
+  claim offs[..result].sum() > 0 or result == ons.size
 
   var size: Size = 0, run_on: Size = 0, run_off: Size = 0, on: Size = 0, off: Size = 0
   for at in 0..ons.size {
@@ -281,6 +303,7 @@ fn balance_run(ons: [Size], offs: [Size], trust: Trust) -> Counts {
   claim keeps_zeros(ons, result.ons) and keeps_zeros(offs, result.offs)
   claim distance(ons, result.ons) + distance(offs, result.offs) == (ons.sum() - offs.sum()).abs()
   claim is_one_scaling(ons, offs, result.ons, result.offs, trust)
+  claim if trust is :ons and offs.sum() > 0 { result.ons == ons }
 
   total = agreed_total(ons.sum(), offs.sum(), trust)
   run = Counts { ons: scale(ons, total), offs: scale(offs, total) }

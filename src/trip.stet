@@ -37,6 +37,7 @@ pub type Trip {
   claim is_rising(@stops)
   claim balance.is_consistent(@corrected)
   claim balance.is_proportional(@raw, @corrected, @trust)
+  claim if @trust is :ons { balance.keeps_ons(@raw, @corrected) }
   claim balance.keeps_zeros(@raw.ons, @corrected.ons)
     and balance.keeps_zeros(@raw.offs, @corrected.offs)
   claim if balance.is_consistent(@raw) { @corrected == @raw }

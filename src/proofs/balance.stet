@@ -41,6 +41,13 @@ spec fn unavoidable(ons: [Size], offs: [Size], turn: Int) -> Int {
   offs[..turn].sum() - ons[..turn].sum() + ons[turn..].sum() - offs[turn..].sum()
 }
 
+// The ons so far are as counted if any offs come after them, and are otherwise 0.
+spec fn keeps_paired_ons(ons: [Size], offs: [Size], new_ons: [Size]) -> Bool {
+  new_ons.size <= ons.size == offs.size and every at, on in new_ons {
+    on == if offs[at..].sum() > 0 { ons[at] } else { 0 }
+  }
+}
+
 spec fn portion(part: Int, whole: Int, target: Int) -> Int {
   if whole <= 0 { 0 } else { (2 * part * target + whole) / (2 * whole) }
 }
@@ -164,6 +171,32 @@ proof fn add_run(
   require is_one_scaling(ons[start..end], offs[start..end], run_ons, run_offs, trust)
 
   claim is_scaled_in_runs(ons, offs, new_ons + run_ons, new_offs + run_offs, cuts + [end], trust)
+}
+
+// Only the last run can have no offs, so no offs come after the ons that it loses.
+proof fn add_trusted_ons(ons: [Size], offs: [Size], new_ons: [Size], run_ons: [Size]) {
+  spec start = new_ons.size
+  spec end = start + run_ons.size
+
+  require end <= ons.size and keeps_paired_ons(ons, offs, new_ons)
+  require is_run(ons[start..end], offs[start..end])
+  require if offs[start..end].sum() > 0 {
+    run_ons == ons[start..end]
+  } else {
+    run_ons.sum() == 0 and end == ons.size
+  }
+
+  claim keeps_paired_ons(ons, offs, new_ons + run_ons)
+
+  // A run that has offs has no ons after the last of them.
+  prove every at in start..end {
+    if offs[start..end].sum() > 0 and offs[at..].sum() == 0 { ons[at] == 0 }
+  } by {
+    if offs[start..end].sum() > 0 and offs[at..].sum() == 0 {
+      prove offs[start..end][..at - start].sum() == offs[start..end].sum()
+      prove ons[start..end][..at - start].sum() >= ons[start..end].sum()
+    }
+  }
 }
 
 // Distances
