@@ -8,10 +8,12 @@ load rests on those corrections.
     tmp/busload --sample > tmp/march.csv     # a made-up month
     tmp/busload tmp/march.csv
     tmp/busload --allow 5 --crowded 40 tmp/march.csv
+    tmp/busload --trust-ons tmp/march.csv
     tmp/busload --report tmp/march.csv > tmp/report.csv
 
 `--allow` is the allowed correction, as a percentage of a trip's ons and offs (10 by default).
 `--crowded` is the load from which a bus is crowded (50 by default).
+`--trust-ons` [keeps the ons as counted](#trusting-the-ons), and corrects the offs.
 
 ## The screen
 
@@ -93,18 +95,37 @@ The ons and the offs are both scaled, by the same percentage, until their totals
 rounded to whole people. Where that would leave a negative load, the trip is cut at that point, and
 each part is scaled by itself.
 
+### Trusting the ons
+
+Use `--trust-ons` when the ons come from ticket machines, and only the offs are counted by eye.
+Without it, about half of every error is taken out of the ons, so missed offs make the buses look
+emptier than they were.
+
+With it, the ons stay as counted, and the offs in each part of a trip are scaled up or down, in
+proportion, to meet that part's ons. Trips are cut in the same places, and their corrections are the
+same size, so the same ones are excluded. It covers every file and route, on the screen and in
+`--report`, and the top line says `ons trusted`. It has no key, and does nothing to `--sample`.
+
+**Ons after which nobody was counted off still become 0,** since there are no offs to scale up to
+them. That happens at a trip's last stop, or where the surveyor stopped counting offs. They count
+toward the trip's correction, and are marked as changed in its figures.
+
 ## What's proved, and what's only tested
 
 ### Proved, for any counts
 
-Balancing a trip:
+Balancing a trip, whether or not the ons are trusted:
 - Corrected counts are whole people, the load never goes negative, and everyone who boards gets off.
 - A trip that's already consistent is left alone, and a count of 0 stays 0.
 - No smaller correction would make the trip consistent. A trip is excluded exactly when that least
   correction is over the allowance, so none is excluded at 100%.
 - Corrections are proportional. In each part of a trip, the ons and the offs move by the same
-  percentage to one total, to the nearest person. Each count ends up less than one person from its
-  exact share of that total.
+  percentage to one total, to the nearest person. If the ons are trusted, the total is instead the
+  part's ons, or 0 if it has no offs. Each count ends up less than one person from its exact share
+  of that total.
+- Trusted ons are as counted at every stop after which anyone was counted off, and 0 at the others.
+- Trusting the ons doesn't change the size of a trip's correction. That the cuts fall in the same
+  places is only tested.
 - A trip is cut only where scaling it as one would leave a negative load, before rounding. Scaling
   just the two parts beside the cut as one would leave one there too.
 
@@ -114,6 +135,7 @@ Keeping the counts:
   trip, or takes its trip over a billion.
 - Each route has every trip that was added to it and no others, in order of departure, with each
   raw count at its own stop. No key changes a route.
+- The ons are trusted in every trip of every route, or in none.
 - Reading the CSV's cells, picking the route that a row belongs to, and the stops' names are only
   tested.
 
@@ -153,7 +175,7 @@ The keys, the options, the cursor and all that's drawn. A plain model, in src/mo
 from a file's text what the screen should show, and shares only the balancing with the program. On
 made-up surveys and on the sample, the tests compare it with the figures, bars, colors, ✗ marks and
 captions after each key, and with where the jumps land. On made-up surveys, they compare it with the
-report too.
+report too. Screens and reports are compared with and without `--trust-ons`.
 
 ### Checked at run time
 
