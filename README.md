@@ -114,28 +114,36 @@ toward the trip's correction, and are marked as changed in its figures.
 
 ### Proved, for any counts
 
+A trip is *consistent* if everyone who boards gets off, and no stop has more offs than the bus
+arrived with. People get off first, so a trip can be inconsistent though its totals agree and no
+load is negative. A correction's *size* is the number of people added to counts or taken from them.
+A *usable* trip is one that isn't excluded, and a *leg* runs from one stop to the next.
+
 Balancing a trip, whether or not the ons are trusted:
 - Corrected counts are whole people, the load never goes negative, and everyone who boards gets off.
 - A trip that's already consistent is left alone, and a count of 0 stays 0.
 - No smaller correction would make the trip consistent. A trip is excluded exactly when that least
   correction is over the allowance, so none is excluded at 100%.
-- Corrections are proportional. In each part of a trip, the ons and the offs move by the same
-  percentage to one total, to the nearest person. If the ons are trusted, the total is instead the
-  part's ons, or 0 if it has no offs. Each count ends up less than one person from its exact share
-  of that total.
-- Trusted ons are as counted at every stop after which anyone was counted off, and 0 at the others.
-- Trusting the ons doesn't change the size of a trip's correction. That the cuts fall in the same
-  places is only tested.
-- A trip is cut only where scaling it as one would leave a negative load, before rounding. Scaling
-  just the two parts beside the cut as one would leave one there too.
+- A trip is cut into parts only where the load would otherwise be negative, before rounding. That
+  holds whether the whole trip were scaled as one, or just the two parts beside the cut.
+- Corrections are proportional. A part's ons and offs are scaled to one total, and each count ends
+  up less than one person from its exact share of it. If a part has no ons or no offs, that total is
+  0, so everyone counted in it is taken away.
+- In any other part, the total is where the ons and the offs meet when both move by the same
+  percentage, to the nearest person. If the ons are trusted, it's the part's ons instead.
+
+Trusting the ons:
+- A stop's ons stay as counted if anyone was counted off at a later stop. Otherwise they become 0.
+- A trip's correction is the same size as without the option, so the same trips are excluded. That
+  the cuts fall in the same places is only tested.
+- The ons are trusted in every trip of every route, or in none.
 
 Keeping the counts:
-- A row that's added to a route is kept, and replaces no other. Once its cells have been read, it's
-  refused exactly when it gives a second name to its stop, is a second row for that stop of its
-  trip, or takes its trip over a billion.
+- A row of the file that's added to a route is kept, and replaces no other. Once its cells have been
+  read, it's refused exactly when it gives a second name to its stop, is a second row for that stop
+  of its trip, or takes its trip's ons and offs over a billion.
 - Each route has every trip that was added to it and no others, in order of departure, with each
   raw count at its own stop. No key changes a route.
-- The ons are trusted in every trip of every route, or in none.
 - Reading the CSV's cells, picking the route that a row belongs to, and the stops' names are only
   tested.
 
@@ -143,8 +151,9 @@ The figures for a cell:
 - A trip has a load from its first stop until its last, even past a stop that it skips. That load is
   the corrected ons so far, less the corrected offs.
 - Each trip is in exactly one hour and one departure, those in which it began, among weekdays,
-  Saturdays or Sundays. Their cells use all of the row's usable trips that run on the leg, and no
-  others, under the allowance in force. A cell is empty only if there are none.
+  Saturdays or Sundays.
+- An hour's or a departure's cell uses all of its usable trips that run on the leg, and no others,
+  under the allowance in force. It's empty only if there are none.
 - The average is to the nearest person.
 - A busy-day load is one that a usable trip carried there, and the smallest that at most 15% of them
   exceeded. Its trip is the earliest with that load, and the cell has that trip's share. That the
@@ -154,17 +163,16 @@ The figures for a cell:
   corrected load, rounded up and at most 100. In an average, those differences don't cancel.
 
 The report:
-- A row has the same trips, excluded trips, average, share, busy-day load and crowded trips that the
-  screen is given for that departure and leg. Which rows it has, their order and names, and writing
-  them as CSV are only tested.
+- Under the same allowance and limit for crowding, a row has the same figures that the screen is
+  given for that departure and leg. Its `corrected_percent` is the average's, not the busy day's.
+- Which rows the report has, their order and names, and writing them as CSV are only tested.
 
 The jumps:
-- `x` and `X` choose from a list of all the route's excluded trips and no others.
-- `c` and `C` choose from a list of the fullest leg of every crowded stretch, with none in an
-  excluded trip.
-- The next place in such a list is the nearest one in that direction, going round at the end.
-  Passing in the cursor, moving it there, and which excluded trip `x` picks from an hour or a
-  departure are only tested.
+- The search for excluded trips finds all of the route's, and no others.
+- The search for crowded stretches finds the fullest leg of each, and none in an excluded trip.
+- The next or previous place is the nearest one found in that direction, going round at the end.
+- That `c`, `C`, `x` and `X` use those searches, start from the cursor and move it to the place is
+  only tested. So is which excluded trip `x` and `X` pick from an hour or a departure.
 
 The proofs rely on the claims of Stet's standard library. They cover the calls that return, and not
 those that panic or run out of memory.
