@@ -172,3 +172,51 @@ test "a file with only a header is reported" {
   Fs.files["march.csv"] = copy counts.lines()[0].bytes
   expect main() == 1 and Log.lines == ["busload: there are no counts to show"]
 }
+
+const columns = "route,date,departure,sequence,stop,on,off"
+
+// The rows of a trip that carries 53. `extras` has what follows each row's counts.
+fn crowded_trip(extras: [Str] = ["", "", ""], route: Int = 7, day: Int = 2) -> Text {
+  var text = ""
+  for at, visit in ["1,Depot,45,0", "2,Mill,8,0", "3,Quay,0,53"] {
+    text.add("{route},2026-03-0{day},07:10,{visit}{extras[at]}\n")
+  }
+
+  text
+}
+
+// Saves the texts as 1.csv, 2.csv and so on, and names them on the command line.
+fn give_files(texts: [Str]) {
+  run_as_written()
+  Env.arguments = []
+  for at, text in texts {
+    Fs.files["{at + 1}.csv"] = copy text.bytes
+    Env.arguments.push("{at + 1}.csv")
+  }
+}
+
+fn expect_refusal(texts: [Str], message: Str) {
+  give_files(texts)
+  if each(true, false) { Env.arguments.push("--report") } else { Stdin.after(1s, "q") }
+  expect main() == 1 and Stdout.out.is_empty()
+  expect Log.lines == ["busload: {message}"]
+}
+
+test "a trip with one blank direction is refused" {
+  heading = "{columns},direction\n"
+  (directions, reason) = each(
+    ([",out", ",", ",out"], "this row has no direction, but an earlier row of its route has one"),
+    ([",", ",out", ",out"], "this row has a direction, but an earlier row of its route has none"),
+  )
+  expect_refusal([heading + crowded_trip(directions)], "1.csv: line 3: {reason}")
+}
+
+test "a route is refused if just one of its files has directions" {
+  expect_refusal(
+    [
+      "{columns},direction\n{crowded_trip([",out", ",out", ",out"])}",
+      "{columns}\n{crowded_trip(day: 3)}",
+    ],
+    "2.csv: line 2: this row has no direction, but an earlier row of its route has one",
+  )
+}
