@@ -59,6 +59,11 @@ spec fn RouteRows.visit(self, departure: Departure, sequence: Int) -> Visit? {
   (try @trips.get(departure)).visits.get(sequence)
 }
 
+// The first has no direction, though the second is the same route and has one.
+spec fn is_split_off(key: RouteKey, other: RouteKey) -> Bool {
+  key.route == other.route and key.direction.is_empty() and not other.direction.is_empty()
+}
+
 pub fn Survey.new() -> Survey { Survey { routes: Map() } }
 
 pub fn Survey.add_csv(edit self, text: Str) {
@@ -191,6 +196,11 @@ pub fn Survey.into_routes(take self, trust: Trust) -> List<Route> {
 
   claim every built in result { is_in_sequence(built.stops) }
   claim every built in result { built.trips.all(one => one.trust == trust) }
+
+  // No blank direction has split rows off from the rest of their route.
+  claim every built in result {
+    every other in result { not is_split_off(built.key, other.key) }
+  }
 
   @routes.map((key, rows) => build_route(key, rows, trust))
 }

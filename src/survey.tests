@@ -183,3 +183,62 @@ test "every row ends up in its trip, unchanged" (rows: Map<(Bool, u8, u8), (u16,
 
   expect found == rows
 }
+
+// With so few values, drawn rows often share a route.
+type Choice = Int where 0 <= it <= 1
+
+table OptionalCell | text: Str {
+  empty            | ""
+  spaces           | " \u{a0}"
+  first            | "a"
+  second           | "b"
+}
+
+fn OptionalCell.is_blank(self) -> Bool { self is :empty | :spaces }
+
+type DrawnRow { route: Choice, direction: OptionalCell }
+type DrawnFile { rows: List<DrawnRow>, omits_blank_columns: Bool } where rows.size <= 4
+
+fn DrawnRow.disagrees_with(self, other: DrawnRow) -> Bool {
+  @route == other.route and @direction.is_blank() != other.direction.is_blank()
+}
+
+// Each row has a stop of its own, so that it can't be refused as a second row for one.
+fn DrawnFile.text(self, first_stop: Size) -> Text {
+  has_directions = not @omits_blank_columns or @rows.any(row => not row.direction.is_blank())
+  var text = Text(header.trim())
+  if has_directions { text.add(",direction") }
+  for at, row in @rows {
+    text.add("\n{row.route},2026-03-02,07:10,{first_stop + at},Mill,0,0")
+    if has_directions { text.add(",{row.direction.text}") }
+  }
+
+  text
+}
+
+fn refused_line(edit survey: Survey, text: Str) -> Int? {
+  survey.add_csv(text) catch e { return e.line }
+  none
+}
+
+test "files load, up to the first row that disagrees with an earlier one over a blank" (
+  files: List<DrawnFile>,
+) {
+  var survey = Survey.new(), earlier = List<DrawnRow>()
+  for file in files {
+    refused = refused_line(edit survey, file.text(first_stop: earlier.size))
+    for at, row in file.rows {
+      if earlier.any(other => row.disagrees_with(other)) {
+        expect refused == at + 2
+        return
+      }
+
+      earlier.push(row)
+    }
+
+    expect refused is none
+  }
+
+  trips = survey.into_routes(:neither).flat_map(one => one.trips)
+  expect trips.sum(run => run.stops.size) == earlier.size
+}
