@@ -26,6 +26,8 @@
 10. With `--trust-ons`, a stop's ons stay as counted if anyone was counted off at a later stop of the
     trip. The offs in each part of a trip meet that part's ons and keep their proportions, each to
     less than one person from its exact share.
+11. In counts that load, all of a route's rows have a direction or none do, whatever the order of
+    rows and files.
 
 ## Other rules
 - People get off first, so a trip is inconsistent if more get off than the bus arrived with, even

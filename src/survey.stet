@@ -14,6 +14,7 @@ pub type Problem =
   | not_csv(csv.ErrorKind)
   | missing_column(Text)
   | bad_cell(column: Text, cell: Text, expected: Expected)
+  | mixed_directions(is_blank_here: Bool)
   | renamed_stop(sequence: Int, earlier: Text, now: Text)
   | counted_twice(sequence: Int)
   | too_many_people
@@ -31,6 +32,8 @@ pub fn BadRow.message(self) -> LogLine {
     :missing_column(name) => "there's no column called {name}"
     :bad_cell(column, cell, expected) =>
       "column {column} should be {expected.description}, not {cell}"
+    :mixed_directions(true) => "this row has no direction, but an earlier row of its route has one"
+    :mixed_directions(false) => "this row has a direction, but an earlier row of its route has none"
     :renamed_stop(sequence, earlier, now) =>
       "stop {sequence} of this route is {now} here, but was {earlier} before"
     :counted_twice(sequence) => "this trip already has a row for stop {sequence}"
@@ -41,7 +44,12 @@ pub fn BadRow.message(self) -> LogLine {
 }
 
 // The rows that have been read so far, from any number of files.
-pub type Survey { routes: Map<RouteKey, RouteRows> }
+pub type Survey {
+  routes: Map<RouteKey, RouteRows>,
+  // Whether each route's first row had a blank direction. Its other rows have to agree.
+  blank_directions: Map<Text, Bool> = Map(),
+}
+  claim every key, _ in @routes { @blank_directions.get(key.route) == key.direction.is_empty() }
 
 // Stops and visits are keyed by their sequence numbers.
 type RouteRows { stops: Map<Int, Text> = Map(), trips: Map<Departure, TripRows> = Map() }
@@ -98,7 +106,15 @@ fn Survey.add_row(edit self, row: csv.Reader) {
   stop = name_in(row, "stop")
   (on, off) = (number_in(row, "on"), number_in(row, "off"))
 
-  edit route_rows = @routes.get_or_insert_by(key, () => RouteRows {})
+  edit route_rows = @routes.get_or_insert_by(key, () => {
+    is_blank = key.direction.is_empty()
+    if @blank_directions.get_or_insert(key.route, is_blank) != is_blank {
+      fail Problem.mixed_directions(is_blank)
+    }
+
+    RouteRows {}
+  })
+
   route_rows.add(departure, sequence, stop, on, off)
 }
 

@@ -55,8 +55,10 @@ test "two rows share a route exactly when their routes and their directions matc
   names: List<Text> = ["7", "77", "7 7", "7{mark}7", "7 {mark} 7"]
   var text = "route,direction,trip,date,departure,sequence,stop,on,off\n"
   var expected = Map<(Text, Text), List<Text>>(), bus = 0
+  undirected = names[each(0..names.size)]
   for name in names + names {
-    for direction in names + [""] {
+    directions: List<Text> = if name == undirected { [""] } else { names }
+    for direction in directions {
       bus += 1
       label = bus.zero_pad(2)
       cells = [name, direction].map(cell => `"` + cell.replace(`"`, `""`) + `"`)
