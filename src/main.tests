@@ -220,3 +220,43 @@ test "a route is refused if just one of its files has directions" {
     "2.csv: line 2: this row has no direction, but an earlier row of its route has one",
   )
 }
+
+const lacks_label = "this row has no trip label, but an earlier row that leaves with it has one"
+const has_label = "this row has a trip label, but an earlier row that leaves with it has none"
+
+test "a trip with one blank label is refused" {
+  expect_refusal(
+    ["{columns},trip\n{crowded_trip([",A", ",", ",A"])}"],
+    "1.csv: line 3: {lacks_label}",
+  )
+}
+
+test "a trip isn't counted twice if just one of its files has labels" {
+  unlabeled = "{columns}\n{crowded_trip()}"
+  labeled = "{columns},trip\n{crowded_trip([",A", ",A", ",A"])}"
+  if each(true, false) {
+    expect_refusal([unlabeled, labeled], "2.csv: line 2: {has_label}")
+  } else {
+    expect_refusal([labeled, unlabeled], "2.csv: line 2: {lacks_label}")
+  }
+}
+
+fn expect_report(text: Str, rows: [Str]) {
+  give_files([text])
+  Env.arguments.push("--report")
+  expect main() == 0 and Stdout.out.utf8_lossy().lines()[1..] == rows
+}
+
+test "another day needs no labels, and another route no directions" {
+  text = "{columns},direction,trip\n"
+    + crowded_trip([",out,A"; 3])
+    + crowded_trip([",out,B"; 3])
+    + crowded_trip([",out,"; 3], day: 3)
+    + crowded_trip([",,"; 3], route: 8)
+  expect_report(text, [
+    "7,out,Mon-Fri,07:10,1,Depot,3,0,45,0,45,0",
+    "7,out,Mon-Fri,07:10,2,Mill,3,0,53,0,53,3",
+    "8,,Mon-Fri,07:10,1,Depot,1,0,45,0,45,0",
+    "8,,Mon-Fri,07:10,2,Mill,1,0,53,0,53,1",
+  ])
+}
