@@ -72,6 +72,13 @@ spec fn is_split_off(key: RouteKey, other: RouteKey) -> Bool {
   key.route == other.route and key.direction.is_empty() and not other.direction.is_empty()
 }
 
+// They leave together, and just one of them has a label.
+spec fn may_be_same_bus(one: Departure, other: Departure) -> Bool {
+  one.date == other.date
+    and one.time == other.time
+    and one.label.is_empty() != other.label.is_empty()
+}
+
 pub fn Survey.new() -> Survey { Survey { routes: Map() } }
 
 pub fn Survey.add_csv(edit self, text: Str) {
@@ -216,6 +223,13 @@ pub fn Survey.into_routes(take self, trust: Trust) -> List<Route> {
   // No blank direction has split rows off from the rest of their route.
   claim every built in result {
     every other in result { not is_split_off(built.key, other.key) }
+  }
+
+  // No blank label has split a bus, or counted it twice.
+  claim every built in result {
+    every one in built.trips {
+      every other in built.trips { not may_be_same_bus(one.departure, other.departure) }
+    }
   }
 
   @routes.map((key, rows) => build_route(key, rows, trust))

@@ -186,7 +186,7 @@ test "every row ends up in its trip, unchanged" (rows: Map<(Bool, u8, u8), (u16,
   expect found == rows
 }
 
-// With so few values, drawn rows often share a route.
+// With so few values, drawn rows often share a route, or leave together.
 type Choice = Int where 0 <= it <= 1
 
 table OptionalCell | text: Str {
@@ -198,21 +198,35 @@ table OptionalCell | text: Str {
 
 fn OptionalCell.is_blank(self) -> Bool { self is :empty | :spaces }
 
-type DrawnRow { route: Choice, direction: OptionalCell }
+type DrawnRow {
+  route: Choice = 0,
+  day: Choice = 0,
+  second: Choice = 0,
+  direction: OptionalCell,
+  label: OptionalCell,
+}
+
 type DrawnFile { rows: List<DrawnRow>, omits_blank_columns: Bool } where rows.size <= 4
 
 fn DrawnRow.disagrees_with(self, other: DrawnRow) -> Bool {
-  @route == other.route and @direction.is_blank() != other.direction.is_blank()
+  if @route != other.route { return false }
+  if @direction.is_blank() != other.direction.is_blank() { return true }
+  (@direction.is_blank() or @direction == other.direction)
+    and (@day, @second) == (other.day, other.second)
+    and @label.is_blank() != other.label.is_blank()
 }
 
 // Each row has a stop of its own, so that it can't be refused as a second row for one.
 fn DrawnFile.text(self, first_stop: Size) -> Text {
   has_directions = not @omits_blank_columns or @rows.any(row => not row.direction.is_blank())
+  has_labels = not @omits_blank_columns or @rows.any(row => not row.label.is_blank())
   var text = Text(header.trim())
   if has_directions { text.add(",direction") }
+  if has_labels { text.add(",trip") }
   for at, row in @rows {
-    text.add("\n{row.route},2026-03-02,07:10,{first_stop + at},Mill,0,0")
+    text.add("\n{row.route},2026-03-1{row.day},07:10:0{row.second},{first_stop + at},Mill,0,0")
     if has_directions { text.add(",{row.direction.text}") }
+    if has_labels { text.add(",{row.label.text}") }
   }
 
   text
@@ -223,9 +237,7 @@ fn refused_line(edit survey: Survey, text: Str) -> Int? {
   none
 }
 
-test "files load, up to the first row that disagrees with an earlier one over a blank" (
-  files: List<DrawnFile>,
-) {
+fn expect_first_disagreement(files: [DrawnFile]) {
   var survey = Survey.new(), earlier = List<DrawnRow>()
   for file in files {
     refused = refused_line(edit survey, file.text(first_stop: earlier.size))
@@ -243,4 +255,22 @@ test "files load, up to the first row that disagrees with an earlier one over a 
 
   trips = survey.into_routes(:neither).flat_map(one => one.trips)
   expect trips.sum(run => run.stops.size) == earlier.size
+}
+
+test "files load, up to the first row that disagrees with an earlier one over a blank" (
+  files: List<DrawnFile>,
+) {
+  expect_first_disagreement(files)
+}
+
+test "of any two rows, the second is refused exactly if they disagree over a blank" {
+  cells = OptionalCell.all
+  rows = cells.flat_map(direction => cells.map(label => DrawnRow { direction, label }))
+  (route, day, second) = (each(0, 1), each(0, 1), each(0, 1))
+  for first in rows {
+    for other in rows {
+      later = DrawnRow { ..other, route, day, second }
+      expect_first_disagreement([DrawnFile { rows: [first, later], omits_blank_columns: true }])
+    }
+  }
 }
