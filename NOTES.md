@@ -26,8 +26,8 @@
 10. With `--trust-ons`, a stop's ons stay as counted if anyone was counted off at a later stop of the
     trip. The offs in each part of a trip meet that part's ons and keep their proportions, each to
     less than one person from its exact share.
-11. In counts that load, all of a route's rows have a direction or none do, whatever the order of
-    rows and files.
+11. In counts that load, all of a route's rows have a direction or none do, and trips that leave
+    together on one route and direction are all labeled, whatever the order of rows and files.
 
 ## Other rules
 - People get off first, so a trip is inconsistent if more get off than the bus arrived with, even
@@ -71,6 +71,7 @@
   before its first stop or after its last.
 - A bad row stops the loading, with its file and line, and exit code 1. That includes a blank
   count, a second row for one stop of a trip, and two names for one sequence number of a route.
+  Under rule 11, the bad row is the first that disagrees with an earlier one.
 - A trip's ons and offs can add up to at most a billion, which keeps the arithmetic exact. The grid
   shows a load or a count of trips of 1,000 or more as `1k+`, and the caption has the figure.
 - A load, count or percentage that's cut off by the screen's edge ends in `…`.

@@ -15,6 +15,7 @@ pub type Problem =
   | missing_column(Text)
   | bad_cell(column: Text, cell: Text, expected: Expected)
   | mixed_directions(is_blank_here: Bool)
+  | mixed_labels(is_blank_here: Bool)
   | renamed_stop(sequence: Int, earlier: Text, now: Text)
   | counted_twice(sequence: Int)
   | too_many_people
@@ -34,6 +35,10 @@ pub fn BadRow.message(self) -> LogLine {
       "column {column} should be {expected.description}, not {cell}"
     :mixed_directions(true) => "this row has no direction, but an earlier row of its route has one"
     :mixed_directions(false) => "this row has a direction, but an earlier row of its route has none"
+    :mixed_labels(true) =>
+      "this row has no trip label, but an earlier row that leaves with it has one"
+    :mixed_labels(false) =>
+      "this row has a trip label, but an earlier row that leaves with it has none"
     :renamed_stop(sequence, earlier, now) =>
       "stop {sequence} of this route is {now} here, but was {earlier} before"
     :counted_twice(sequence) => "this trip already has a row for stop {sequence}"
@@ -52,7 +57,18 @@ pub type Survey {
   claim every key, _ in @routes { @blank_directions.get(key.route) == key.direction.is_empty() }
 
 // Stops and visits are keyed by their sequence numbers.
-type RouteRows { stops: Map<Int, Text> = Map(), trips: Map<Departure, TripRows> = Map() }
+type RouteRows {
+  stops: Map<Int, Text> = Map(),
+  trips: Map<Departure, TripRows> = Map(),
+  // Whether the first row at each date and time had a blank label. The others have to agree.
+  blank_labels: Map<(time.Date, Seconds), Bool> = Map(),
+}
+  claim every departure, _ in @trips {
+    @blank_labels.get((departure.date, departure.time)) == departure.label.is_empty()
+  }
+  claim every leaves, _ in @blank_labels {
+    any departure, _ in @trips { (departure.date, departure.time) == leaves }
+  }
   claim every _, trip_rows in @trips {
     every sequence, _ in trip_rows.visits { @stops.has(sequence) }
   }
@@ -131,9 +147,10 @@ fn RouteRows.add(edit self, departure: Departure, sequence: Int, stop: Str, on: 
     @visit(departure, sequence) is some(kept) and kept.on == on and kept.off == off
   }
 
-  // It's refused exactly for a second name, a second row or too many people.
+  // It's refused exactly for a second name, mixed labels, a second row or too many people.
   claim fails
     == (((old @stops).get(sequence) is some(name) and name != stop)
+      or (any other, _ in old @trips { may_be_same_bus(departure, other) })
       or (old self).visit(departure, sequence) is not none
       or ((old @trips).get(departure)?.people else 0) + on + off > 1_000_000_000)
 
@@ -146,7 +163,15 @@ fn RouteRows.add(edit self, departure: Departure, sequence: Int, stop: Str, on: 
   earlier = @stops.get_or_insert(sequence, stop)
   if earlier != stop { fail Problem.renamed_stop(sequence, earlier, stop) }
 
-  edit trip_rows = @trips.get_or_insert_by(departure, () => TripRows {})
+  edit trip_rows = @trips.get_or_insert_by(departure, () => {
+    is_blank = departure.label.is_empty()
+    if @blank_labels.get_or_insert((departure.date, departure.time), is_blank) != is_blank {
+      fail Problem.mixed_labels(is_blank)
+    }
+
+    TripRows {}
+  })
+
   if trip_rows.visits.has(sequence) { fail Problem.counted_twice(sequence) }
   if on > max_people or off > max_people - on - trip_rows.people { fail Problem.too_many_people }
   trip_rows.visits[sequence] = Visit { on, off }
@@ -210,6 +235,12 @@ spec fn has_trips(built: Route, rows: RouteRows) -> Bool {
   }
 }
 
+spec fn are_told_apart(trips: [Trip]) -> Bool {
+  every one in trips {
+    every other in trips { not may_be_same_bus(one.departure, other.departure) }
+  }
+}
+
 // Balances every trip. The routes are in the order in which they first appeared.
 pub fn Survey.into_routes(take self, trust: Trust) -> List<Route> {
   claim result.size == (old @routes).size
@@ -226,11 +257,7 @@ pub fn Survey.into_routes(take self, trust: Trust) -> List<Route> {
   }
 
   // No blank label has split a bus, or counted it twice.
-  claim every built in result {
-    every one in built.trips {
-      every other in built.trips { not may_be_same_bus(one.departure, other.departure) }
-    }
-  }
+  claim every built in result { are_told_apart(built.trips) }
 
   @routes.map((key, rows) => build_route(key, rows, trust))
 }
@@ -238,10 +265,20 @@ pub fn Survey.into_routes(take self, trust: Trust) -> List<Route> {
 fn build_route(key: RouteKey, rows: RouteRows, trust: Trust) -> Route {
   claim result.key == key and is_in_sequence(result.stops) and has_trips(result, rows)
   claim result.trips.all(one => one.trust == trust)
+  claim are_told_apart(result.trips)
 
   var stops = rows.stops.map((sequence, stop_name) => Stop { sequence, name: stop_name })
   stops.sort_by(stop => stop.sequence)
   trips = rows.trips.map((departure, trip_rows) => build_trip(departure, trip_rows, stops, trust))
+  prove every departure, trip_rows in rows.trips {
+    trips.any(one => one.departure == departure and has_visits(one, stops, trip_rows.visits))
+  }
+
+  prove every one in trips {
+    rows.blank_labels.get((one.departure.date, one.departure.time))
+      == one.departure.label.is_empty()
+  }
+
   Route.new(key, stops, trips)
 }
 
