@@ -376,6 +376,28 @@ fn screen_of(take state: App, typed: Str) -> List<Text> {
   render(edit session, edit state).text().lines().map(line => Text(line.trim_end()))
 }
 
+// The route and the date of the trip that these keys select.
+fn trip_after(typed: Str) -> Text {
+  var text = "route,date,departure,sequence,stop,on,off\n"
+  for (route, day, load) in [(7, 2, 20), (7, 3, 80), (7, 4, 30), (8, 2, 40), (8, 3, 80)] {
+    trip = "{route},2026-03-0{day},07:10"
+    text.add("{trip},1,Depot,{load},0\n{trip},2,Mill,0,{load}\n")
+  }
+
+  lines = screen_of(app_of(text), typed)
+  "{lines[0][..7]}, {lines[21][..10]}"
+}
+
+test "after Tab among slots, zooming in opens the fullest trip" {
+  expect trip_after(each("-\tc+", "t\t+")) == "Route 8, 2026-03-03"
+}
+
+test "going to another route's slots and back keeps the last trip" {
+  expect trip_after(each("jj-\t\x1b[Z+", "jjt\t\t+")) == "Route 7, 2026-03-04"
+}
+
+test "among trips, Tab selects one" { expect trip_after("\t-+") == "Route 8, 2026-03-02" }
+
 fn trusted_lines(typed: Str) -> List<Text> {
   screen_of(app_of(ticket_machine_counts(), trust: :ons), typed)
 }
