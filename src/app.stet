@@ -199,6 +199,9 @@ pub fn App.act(edit self, action: Action) {
   claim identical(@routes, old @routes)
   claim action is :allow(_) or @limits == old @limits
 
+  // No key selects a trip that she can't see.
+  claim if @zoom is :slots and (old self).trip() returns last { identical(@trip(), last) }
+
   if action is :switch_statistic and @zoom is not :slots { return }
 
   @notice.clear()

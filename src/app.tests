@@ -1,3 +1,4 @@
+import random
 import ./helpers { app_of, small_app }
 import ./model
 import ./sample
@@ -340,6 +341,52 @@ test "zooming in selects a busy day's trip, and from an empty cell, the trip tha
         expect state.zoom == :trips and state.stop == stop
         expect route.trips[state.row()] == (cell?.busy_trip else route.trips[averaged.row()])
       }
+    }
+  }
+}
+
+// The first of the fullest, among the row's usable trips if it has any.
+fn fullest_in(slot: model.Row, route: model.Route, stop: Size, allowance: Int) -> model.Trip {
+  var rows = route.trip_rows(allowance).filter(row => slot.trips.has(row.trips[0]))
+  if rows.any(row => not row.is_excluded) { rows.retain(row => not row.is_excluded) }
+  rows.sorted_by(row => -(row.cells[stop]?.load else -1))[0].trips[0]
+}
+
+test "whatever came before, zooming in opens the last trip she was on, or else the fullest" (
+  seed: u64,
+  actions: List<Action>,
+) {
+  text = model.drawn_survey(seed)
+  routes = model.routes_in(text)
+  moves = [Action.zoom_in, :zoom_out, :route(:forward), :route(:back)]
+  var state = app_of(text), rng = random.new(seed), last_route = 0, last_trip = routes[0].trips[0]
+  for drawn in actions {
+    // By themselves, the drawn actions would seldom change the route between two zooms.
+    for action in [drawn, moves[rng.below(4)], moves[rng.below(4)]] {
+      route = routes[state.route_index]
+      var expected: model.Trip? = none
+      if action is :zoom_in and state.zoom is :slots {
+        summary = model.Summary {
+          by_departure: state.grouping is :departures,
+          by_busy_day: state.statistic is :busy_day,
+        }
+
+        slot = route.slot_rows(summary, state.limits.allowance)[state.row()]
+        expected = if slot.cells[state.stop]?.busy_trip is some(busy) {
+          busy
+        } else if last_route == state.route_index and slot.trips.has(last_trip) {
+          last_trip
+        } else {
+          fullest_in(slot, route, state.stop, state.limits.allowance)
+        }
+      }
+
+      state.act(action)
+      if state.zoom is not :slots {
+        (last_route, last_trip) = (state.route_index, routes[state.route_index].trips[state.row()])
+      }
+
+      if expected is some(opened) { expect state.zoom == :trips and last_trip == opened }
     }
   }
 }
