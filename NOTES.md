@@ -28,6 +28,8 @@
     less than one person from its exact share.
 11. In counts that load, all of a route's rows have a direction or none do, and trips that leave
     together on one route and direction are all labeled, whatever the order of rows and files.
+12. Zooming in from an average opens the last trip selected, if it's in the row, and otherwise the
+    row's fullest usable trip.
 
 ## Other rules
 - People get off first, so a trip is inconsistent if more get off than the bus arrived with, even
@@ -56,8 +58,11 @@
 - From an hour or a departure, `x` and `X` zoom in on the first trip that it left out. If it left
   out none, they do that for the next or previous row that left any out.
 - Zooming in from a busy-day load selects its trip, which is the earliest usable one with exactly
-  that load. From an average or an empty cell, it returns to the last trip if that's in the row, and
-  otherwise opens the row's fullest usable trip at the cursor.
+  that load. An empty cell follows rule 12, like an average. The fullest trip is the one with the
+  most aboard at the cursor, or the earliest in a tie. A row with no usable trip opens an excluded
+  one.
+- Among hours and departures, Tab and Shift-Tab select no trip, so the last one is kept. At the
+  other zooms, they select the new route's nearest trip.
 - `t` keeps the stop. It goes from an hour to its first departure, from a departure to its hour, and
   from a trip to its departure. `-` from the trips returns to whichever was used last, hours at
   first.

@@ -56,7 +56,9 @@ pub type App {
   pub readonly grouping: Grouping = :hours,
   pub readonly statistic: Statistic = :average,
   pub readonly measure: Measure = :loads,
-  // The trip is remembered while she looks at slots, so that zooming back in can return to it.
+  // The trip is remembered while she looks at slots, even another route's, so that zooming back in
+  // can return to it.
+  trip_route_index: Size = 0,
   trip_index: Size = 0,
   slot_index: Size = 0,
   pub readonly stop: Size = 0,
@@ -65,6 +67,7 @@ pub type App {
   pub is_showing_help: Bool = false,
 }
   claim @route_index < @routes.size
+  claim @zoom is :slots or @trip_route_index == @route_index
 
 pub fn App.new(take routes: List<Route>, limits: Limits) -> App {
   require routes.size > 0
@@ -78,7 +81,7 @@ pub fn App.new(take routes: List<Route>, limits: Limits) -> App {
 
 pub fn App.route(self) -> read Route { @routes[@route_index].value }
 pub fn App.route_count(self) -> Size { @routes.size }
-pub fn App.trip(self) -> read Trip { @route().trips[@trip_index] }
+pub fn App.trip(self) -> read Trip { @routes[@trip_route_index].value.trips[@trip_index] }
 pub fn App.slots(self) -> [Slot] { @route().slots(@grouping) }
 pub fn App.slot(self) -> read Slot { @slots()[@slot_index] }
 
@@ -245,10 +248,15 @@ fn App.switch_day(edit self, direction: Direction) {
 
 // Stays at about the same date and time, so that two routes can be compared.
 fn App.switch_route(edit self, direction: Direction) {
-  departure = @trip().departure
   (days, start) = (@slot().days, @slot().start)
-  @route_index = (@route_index + direction.step).floor_mod(@routes.size)
-  @trip_index = @route().nearest_trip(departure.date, departure.time)
+  next = (@route_index + direction.step).floor_mod(@routes.size)
+  if @zoom is not :slots {
+    departure = @trip().departure
+    @trip_index = @routes[next].value.nearest_trip(departure.date, departure.time)
+    @trip_route_index = next
+  }
+
+  @route_index = next
   @slot_index = @route().nearest_slot(@grouping, days, start)
   @select_stop(@stop)
 }
@@ -275,13 +283,19 @@ fn App.switch_grouping(edit self) {
 }
 
 fn App.zoom_in(edit self) {
-  if @zoom is :slots and @busy_day_trip(@slot_index, @stop) is some(busy) {
-    @trip_index = busy
-  } else if @zoom is :slots and not @slot().trips.has(@trip_index) {
-    @trip_index = @fullest_trip_in_slot()
+  if @zoom is not :slots {
+    @zoom = :one_trip
+  } else if @busy_day_trip(@slot_index, @stop) is some(busy) {
+    @show_trip(busy)
+  } else if @trip_route_index == @route_index and @slot().trips.has(@trip_index) {
+    @show_trip(@trip_index)
+  } else {
+    @show_trip(@fullest_trip_in_slot())
   }
+}
 
-  @zoom = if @zoom is :slots { :trips } else { :one_trip }
+fn App.show_trip(edit self, position: Size) {
+  (@zoom, @trip_route_index, @trip_index) = (:trips, @route_index, position)
 }
 
 // The trip with the most aboard at the cursor. It's a usable one if the slot has any.
@@ -361,10 +375,14 @@ fn App.jump_to_crowded(edit self, direction: Direction) {
 // Slots don't show single trips, so from there this zooms in.
 fn App.jump_to_excluded(edit self, direction: Direction) {
   targets = @excluded_places()
-  if @zoom is :slots and @nearest_left_out(direction) is some(row) {
+  if @zoom is :slots {
+    row = @nearest_left_out(direction) else {
+      @notice = Target.excluded.absence
+      return
+    }
+
     @announce(:excluded, targets.count(place => place.row < row), targets.size)
-    (@zoom, @trip_index) = (:trips, row)
-    return
+    return @show_trip(row)
   }
 
   place =
