@@ -260,3 +260,19 @@ test "another day needs no labels, and another route no directions" {
     "8,,Mon-Fri,07:10,2,Mill,1,0,53,0,53,1",
   ])
 }
+
+fn below_empty_rows() -> Text { ",,,,,,\n,,,,,,\n{columns}\n{crowded_trip()}" }
+
+test "a spreadsheet's empty rows above the headings are skipped" {
+  expect_report(below_empty_rows().replace(",", each(",", ";")), [
+    "7,,Mon-Fri,07:10,1,Depot,1,0,45,0,45,0",
+    "7,,Mon-Fri,07:10,2,Mill,1,0,53,0,53,1",
+  ])
+}
+
+test "empty rows above the headings count in line numbers" {
+  expect_refusal(
+    [below_empty_rows().replace("Mill,8", "Mill,")],
+    `1.csv: line 5: column on should be a whole number, 0 or more, not ""`,
+  )
+}
