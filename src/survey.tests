@@ -156,6 +156,36 @@ test "a missing column is reported on the header's own line" {
     == "line {blank_lines + 1}: there's no column called off"
 }
 
+test "any empty rows above the headings change nothing but the line numbers" (
+  count: u8,
+  blanks: [u8; 7],
+  has_byte_order_mark: Bool,
+  has_cr: Bool,
+) {
+  separator = each(",", ";", "\t", "|")
+  cells: List<Text> = ["", " ", "\u{a0}", `""`, "\" \n\"", "\t"]
+  empty_row = blanks.map(at => cells[at % cells.size]).join(separator) + "\n"
+  above = (if has_byte_order_mark { "\u{feff}" } else { "" }) + empty_row.repeat(count)
+  counts = header + "7,2026-03-02,08:00,1,Mill,3,1\n"
+  text = (above + counts.replace(",", separator)).replace("\n", if has_cr { "\r\n" } else { "\n" })
+  expect routes_in([text]) == routes_in([counts])
+
+  line = above.count("\n") + 1
+  expect complaint(text.replace("off", "of")) == "line {line}: there's no column called off"
+  expect complaint(text.replace("Mill", `"Mill`)) == "line {line + 1}: a quote isn't closed"
+  expect complaint(text.replace("Mill", ""))
+    == "line {line + 1}: column stop should be a name, not \"\""
+}
+
+test "a row above the headings isn't skipped if it has anything in it" {
+  expect complaint(",,,,,,\n{each("March", `","`, `""""`)},,,,,,\n{header}")
+    == "line 2: there's no column called route"
+}
+
+test "a file of empty rows is refused" {
+  expect complaint(",,,,,,\n,,,,,,{each("", "\n")}") == "line 3: there's no column called route"
+}
+
 test "no text in a cell causes a panic" (cell: Text, column: u8) {
   var cells: List<Text> = ["7", "2026-03-02", "08:00", "1", "Mill", "1", "0"]
   cells[column % 7] = cell
