@@ -82,6 +82,8 @@
 - A load, count or percentage that's cut off by the screen's edge ends in `…`.
 - A long route name or trip label is shortened, to leave room for the figures after it.
 - Spaces around a heading or a cell are ignored, including no-break ones.
+- Rows of blank cells are skipped, above the headings or below, and count in line numbers. Above the
+  headings, they needn't have as many cells as the headings, or the same separator.
 - Rows share a route only if their routes and their directions both match. So route `7 out` with no
   direction is kept apart from route `7` in the direction `out`, though their titles read the same.
 - The report's lines end in LF. It writes a sequence as a plain number, so `010` is `10`. It changes

@@ -8,6 +8,9 @@ import ./trip { Departure, Seconds, Trip, max_people }
 
 const required_columns = ["route", "date", "departure", "sequence", "stop", "on", "off"]
 
+// Those that `csv.guess_separator` chooses from.
+const separators: [csv.Separator] = [',', ';', '\t', '|']
+
 pub data BadRow { line: Size, problem: Problem }
 
 pub type Problem =
@@ -98,6 +101,32 @@ spec fn may_be_same_bus(one: Departure, other: Departure) -> Bool {
 pub fn Survey.new() -> Survey { Survey { routes: Map() } }
 
 pub fn Survey.add_csv(edit self, text: Str) {
+  skipped = empty_lines_at_top(text)
+  var rest = text
+  for _ in 0..skipped { rest = rest.cut('\n').1 else "" }
+  @add_table(rest) catch bad { fail BadRow { ..bad, line: skipped + bad.line } }
+}
+
+// How many lines the empty rows above the headings take. Such rows could mislead a guess at the
+// separator, so this tries each one.
+fn empty_lines_at_top(text: Str) -> Size {
+  var lines: Size = 0
+  for separator in separators {
+    var reader = csv.reader(text, separator)
+
+    // A row that isn't CSV is left for `add_table` to report.
+    while (reader.next() catch _ { false }) and is_empty_row(reader.row) {
+      lines = max(lines, reader.line + reader.row.sum(cell => cell.count("\n")))
+    }
+  }
+
+  lines
+}
+
+// Spreadsheets export an empty row as a row of empty cells.
+fn is_empty_row(cells: [Text]) -> Bool { cells.all(cell => unicode.trim(cell).is_empty()) }
+
+fn Survey.add_table(edit self, text: Str) {
   {
     var reader = csv.named_reader(text, csv.guess_separator(text))
     reader.rename_columns(name => unicode.trim(name).lower_ascii())
@@ -108,8 +137,7 @@ pub fn Survey.add_csv(edit self, text: Str) {
     }
 
     while reader.next() {
-      // Spreadsheets export an empty row as a row of empty cells.
-      if reader.row.all(cell => unicode.trim(cell).is_empty()) { continue }
+      if is_empty_row(reader.row) { continue }
       @add_row(reader) catch problem { fail BadRow { line: reader.line, problem } }
     }
   } catch csv.ParseError(e) {
