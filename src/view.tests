@@ -149,6 +149,21 @@ test "so does a figure, so that it can't be read as a smaller one" {
   expect lines_after("-", (20, 12))[4] == "Mon-Fri 07:00      …"
 }
 
+test "so do the counts above the grid" {
+  month = app_of(sample.month())
+  for (typed, columns, stops, rows) in [
+    ("G", 14, "Stops 1-1 of …", "Trip 901 of 9…"),
+    ("G", 15, "Stops 1-1 of 18", "Trip 901 of 901"),
+    ("tG", 17, "Stops 1-1 of 18", "Departure 68 of …"),
+    ("tG", 18, "Stops 1-1 of 18", "Departure 68 of 68"),
+  ] {
+    var state = copy month, session = ui.Session.new((columns, 24))
+    session.send_keys(typed)
+    screen = render(edit session, edit state).text()
+    expect screen.lines()[1..3].map(line => line.trim_end()) == [stops, rows]
+  }
+}
+
 // A trip that needs 50% changed, with these names.
 fn named_app(direction: Str, label: Str, stop: Str = "Mill") -> App {
   trip = "7,{direction},{label},2026-03-02,07:00"
