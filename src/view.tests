@@ -164,6 +164,41 @@ test "so do the counts above the grid" {
   }
 }
 
+// Does the line have just a row's date and time, or a stop's number? Those name it, and aren't
+// loads, counts or percentages.
+fn is_row_name(line: Str) -> Bool {
+  line.to_int() is not none
+    or (line.size <= 16 and ["Mon", "Thu", "Fri", "Sat", "Sun"].any(day => line.starts_with(day)))
+}
+
+fn ends_in_digit(text: Str) -> Bool { text.bytes.last() is some(last) and last.is_digit() }
+
+test "at any width, a line that leaves off in a figure, or before its total, ends in …" (
+  seed: u64,
+) {
+  survey = app_of(model.drawn_survey(seed), crowded: 40)
+  for typed in ["Gc", "-G", "tbv", "x+"] {
+    var narrower = List<Text>()
+    for columns in 1..=60 {
+      var state = copy survey, session = ui.Session.new((columns, 12))
+      session.send_keys(typed)
+      lines = render(edit session, edit state).text().lines().map(line => Text(line.trim_end()))
+      for at, cut in narrower {
+        // A line that ended in … isn't the start of the wider one.
+        added = lines[at].strip_prefix(cut) else continue
+
+        // After a whole figure comes a space, or the … of the next one.
+        is_whole = added.starts_with(" ") or added == "…"
+        is_in_figure = ends_in_digit(cut) and not is_whole and not is_row_name(cut)
+        lacks_total = cut.strip_suffix(" of") is some(before) and ends_in_digit(before)
+        if is_in_figure or lacks_total { expect lines[at] == cut }
+      }
+
+      narrower = lines
+    }
+  }
+}
+
 // A trip that needs 50% changed, with these names.
 fn named_app(direction: Str, label: Str, stop: Str = "Mill") -> App {
   trip = "7,{direction},{label},2026-03-02,07:00"
