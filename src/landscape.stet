@@ -68,14 +68,14 @@ fn draw_heading(edit frame: Frame, state: App, stops: Window) {
     frame.append(tui.truncate(names[stop].name, room), style)
   }
 
-  frame.put(0, 0, "Stops {stops.first + 1}-{stops.end} of {names.size}", palette.muted)
+  put_figure(edit frame, 0, 0, "Stops {stops.first + 1}-{stops.end} of {names.size}", palette.muted)
   (noun, figure) = if state.zoom is :slots {
     (state.grouping.title, "trips used")
   } else {
     ("Trip", "correction")
   }
 
-  frame.put(0, 1, "{noun} {state.row() + 1} of {state.row_count()}", palette.muted)
+  put_figure(edit frame, 0, 1, "{noun} {state.row() + 1} of {state.row_count()}", palette.muted)
   frame.put(0, 2, figure.pad_start(label_width - 1), palette.muted)
   if state.zoom is :slots { frame.put(0, 2, state.statistic.title, palette.strong) }
 }
