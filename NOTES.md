@@ -1,12 +1,7 @@
 # Notes
 
 ## Open questions
-- With `--trust-ons`, what should become of ons after which nobody was counted off? That's ons at a
-  trip's last stop, or after the surveyor stopped counting offs. The ticket says that the ons stay as
-  counted, but that part of the trip has no offs to scale, so keeping them would leave people aboard
-  (rule 1) or make up offs (rule 3). Those rules win: such ons become 0, as they do without the
-  option, and count toward the trip's correction. Should those who boarded before the last stop get
-  off there instead?
+None.
 
 ## Rules that must always hold
 1. Corrected counts are whole people, the load never goes negative, and everyone who boards gets
@@ -40,6 +35,7 @@
 - `--trust-ons` covers every file and route of a run, and all that goes by corrected counts. It
   changes neither where a trip is cut nor the size of its correction, so the same trips are
   excluded. With `--sample`, it does nothing.
+- With `--trust-ons`, ons after which nobody was counted off become 0, and no offs are made up.
 - With `--trust-ons`, the top line says `ons trusted` at every zoom. The words take their room from
   the route's name, and come before the counts of trips, so a narrow screen cuts those off first.
 - Cuts are judged before rounding, so a trip is cut even where rounding would have hidden the
@@ -69,7 +65,10 @@
 - The choice of average or busy-day load lasts across zooms and routes. Among trips and in one trip,
   `b` does nothing.
 - The counts of crowded trips go by each trip's own loads, whichever load is shown.
-- In one trip's figures, up and down move along the stops, and left and right change the trip.
+- In one trip's figures, up and down move along the stops, and left and right change the trip. `v`
+  changes nothing there, but switches the grid that `-` returns to.
+- `[` and `]` go by the selected row's time, so they drift after a day with no trip at that time. Of
+  buses that leave together, they land on the first.
 - A trip belongs to the hour and the minute in which it began. Times run to 47:59, so 25:10 on a
   Friday is in a weekday's hour 25. Public holidays aren't known.
 - A stop with no row wasn't served. The load is carried past it, and a trip counts in no average

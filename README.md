@@ -88,6 +88,27 @@ Give it one or more CSV files in UTF-8, with a row for each stop of each trip, i
 stop's number along the route, and is the same on every trip. An optional `direction` column splits
 a route in two, and an optional `trip` column tells apart buses that leave together. Other columns
 are ignored, but have to be valid CSV, and no heading may come twice. The files are never changed.
+A spreadsheet's empty rows are skipped, above the headings or below.
+
+All of a route's rows need a direction, or none. Likewise, rows that share a route, direction, date
+and departure time, to the second, all need a `trip` label, or none. That covers all the files of a
+run, and a missing column counts as blank cells. The first row that disagrees with an earlier one is
+refused, with its file and line.
+
+### Limits
+
+- **Count the offs at the last stop.** Otherwise a usable trip can lose its last riders. Fill those
+  offs in, or remove the trip.
+- **A trip of all zeros is an empty bus, and a public holiday is an ordinary day.** Remove canceled
+  or unsurveyed trips, and holidays, or they'll be in the averages.
+- **Loads are carried past stops with no row.** Give each branch its own route or direction, or it
+  will show the loads of buses that never took it.
+- **A bare `"` begins a quoted cell,** which can swallow the rows up to the next one. Write out
+  ditto marks, even in a column that's ignored.
+- **A spreadsheet may run a name in the report that begins with `=`.** If you don't trust the counts,
+  import the report's columns as text.
+- **Only `--report` can take its counts from standard input,** as in `busload --report /dev/stdin`.
+  To see them on the screen, save them to a file first.
 
 ## How a trip is balanced
 
@@ -140,12 +161,16 @@ Trusting the ons:
 
 Keeping the counts:
 - A row of the file that's added to a route is kept, and replaces no other. Once its cells have been
-  read, it's refused exactly when it gives a second name to its stop, is a second row for that stop
-  of its trip, or takes its trip's ons and offs over a billion.
+  read and its direction accepted, it's refused exactly when it gives a second name to its stop, is
+  a second row for that stop of its trip, takes its trip's ons and offs over a billion, or leaves
+  together with an earlier row of that route and direction while just one of them has a label.
+- In counts that load, no route appears both with a direction and without one. On one route and
+  direction, no unlabeled trip leaves at the same date and time as a labeled one.
 - Each route has every trip that was added to it and no others, in order of departure, with each
   raw count at its own stop. No key changes a route.
-- Reading the CSV's cells, picking the route that a row belongs to, and the stops' names are only
-  tested.
+- Reading the CSV's cells, skipping empty rows, picking the route that a row belongs to, and the
+  stops' names are only tested. So are the line that a refusal gives, and that a direction is
+  refused only if it disagrees with an earlier row.
 
 The figures for a cell:
 - A trip has a load from its first stop until its last, even past a stop that it skips. That load is
@@ -174,6 +199,10 @@ The jumps:
 - That `c`, `C`, `x` and `X` use those searches, start from the cursor and move it to the place is
   only tested. So is which excluded trip `x` and `X` pick from an hour or a departure.
 
+Zooming:
+- No key that ends among hours or departures changes the last trip selected. That zooming in opens
+  that trip, or else the row's fullest usable one, is only tested.
+
 The proofs rely on the claims of Stet's standard library. They cover the calls that return, and not
 those that panic or run out of memory.
 
@@ -183,7 +212,8 @@ The keys, the options, the cursor and all that's drawn. A plain model, in src/mo
 from a file's text what the screen should show, and shares only the balancing with the program. On
 made-up surveys and on the sample, the tests compare it with the figures, bars, colors, ✗ marks and
 captions after each key, and with where the jumps land. On made-up surveys, they compare it with the
-report too. Screens and reports are compared with and without `--trust-ons`.
+report too, and with the trip that zooming in opens. Screens and reports are compared with and
+without `--trust-ons`.
 
 ### Checked at run time
 

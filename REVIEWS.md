@@ -1,5 +1,8 @@
 # Reviews
 
+The bugs below are fixed, and the owner has settled the questions. README.md and NOTES.md say what
+holds today.
+
 ## 2027-01-07, at 4be0c30, after `--trust-ons`
 
 I found one cosmetic bug, and no panic or wrong load, average, exclusion or jump.
