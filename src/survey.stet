@@ -298,10 +298,13 @@ fn build_route(key: RouteKey, rows: RouteRows, trust: Trust) -> Route {
   var stops = rows.stops.map((sequence, stop_name) => Stop { sequence, name: stop_name })
   stops.sort_by(stop => stop.sequence)
   trips = rows.trips.map((departure, trip_rows) => build_trip(departure, trip_rows, stops, trust))
-  prove every departure, trip_rows in rows.trips {
-    trips.any(one => one.departure == departure and has_visits(one, stops, trip_rows.visits))
+
+  // Until they're sorted, each trip is in the same position as its rows.
+  prove every at, entry in rows.trips.entry_list() {
+    trips[at].departure == entry.key and has_visits(trips[at], stops, entry.value.visits)
   }
 
+  // Trips that leave together agree with the same entry, and so with each other.
   prove every one in trips {
     rows.blank_labels.get((one.departure.date, one.departure.time))
       == one.departure.label.is_empty()
