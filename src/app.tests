@@ -1,5 +1,5 @@
 import random
-import ./helpers { app_of, small_app }
+import ./helpers { app_of, counts_of, small_app }
 import ./model
 import ./sample
 
@@ -112,12 +112,18 @@ test "from an hour, the jump zooms in on a trip that it left out, or else the ne
 }
 
 test "from an hour that left nothing out, the jump counts from that hour" {
-  var text = "route,date,departure,sequence,stop,on,off\n"
-  for (hour, off) in [(6, 9), (7, 1), (8, 9), (9, 1)] {
-    text.add("7,2026-03-02,{hour}:00,1,Mill,9,0\n7,2026-03-02,{hour}:00,2,Quay,0,{off}\n")
-  }
+  var state = app_of(
+    counts_of(
+      ["Mill", "Quay"],
+      [
+        ("7,2026-03-02,6:00", "9/0 0/9"),
+        ("7,2026-03-02,7:00", "9/0 0/1"),
+        ("7,2026-03-02,8:00", "9/0 0/9"),
+        ("7,2026-03-02,9:00", "9/0 0/1"),
+      ],
+    )
+  )
 
-  var state = app_of(text)
   (direction, expected) = each((Direction.forward, 9), (Direction.back, 7))
   for action in [Action.zoom_out, :down(2), :jump(:excluded, direction)] { state.act(action) }
   expect state.trip().departure.time / 3600 == expected

@@ -83,6 +83,11 @@ fn percent(part: Int, whole: Int) -> Int {
   100
 }
 
+// The hour and the minute in which it began, such as "07:10".
+pub fn Trip.clock(self) -> Text {
+  "{(@seconds / 3600).zero_pad(2)}:{(@seconds % 3600 / 60).zero_pad(2)}"
+}
+
 pub fn Trip.people_counted(self) -> Int { @visits.sum(visit => visit.on + visit.off) }
 
 pub fn Trip.people_changed(self) -> Int {

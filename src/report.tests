@@ -84,7 +84,7 @@ fn model_lines(counts: Str, allowance: Int, crowded: Int, trust: Trust) -> List<
     for at, row in route.slot_rows(model.Summary { by_departure: true }, allowance) {
       first = row.trips[0]
       days = ["Mon-Fri", "Sat", "Sun"][max(first.date.weekday() - 5, 0)]
-      clock = "{(first.seconds / 3600).zero_pad(2)}:{(first.seconds % 3600 / 60).zero_pad(2)}"
+      clock = first.clock()
       excluded = row.trips.size - row.usable_trips(allowance).size
       for stop, sequence in route.sequences[..route.sequences.size - 1] {
         figures = if row.cells[stop] is some(cell) and busy_rows[at].cells[stop] is some(busy) {

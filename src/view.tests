@@ -1,7 +1,7 @@
 // A Session runs the view with no terminal.
 import time
 import ./balance { Trust }
-import ./helpers { app_of, small_app, ticket_machine_counts, timetabled_counts }
+import ./helpers { app_of, counts_of, small_app, ticket_machine_counts, timetabled_counts }
 import ./model
 import ./sample
 
@@ -247,12 +247,7 @@ test "no name pushes a figure off a screen of 80 columns" (letter: Char, size: u
 }
 
 test "a load of 1,000 doesn't spill into the next cell, and the caption has its figure" {
-  text = """
-    route,date,departure,sequence,stop,on,off
-    7,2026-03-02,8:00,1,A,1000,0
-    7,2026-03-02,8:00,2,B,0,1
-    7,2026-03-02,8:00,3,C,0,999
-    """
+  text = counts_of(["A", "B", "C"], [("7,2026-03-02,8:00", "1000/0 0/1 0/999")])
   var state = app_of(text), session = ui.Session.new((80, 24))
   screen = render(edit session, edit state).text()
   expect screen.contains("1k+ 999   ·") and screen.contains("1000 aboard")
@@ -428,11 +423,16 @@ fn screen_of(take state: App, typed: Str) -> List<Text> {
 
 // The route and the date of the trip that these keys select.
 fn trip_after(typed: Str) -> Text {
-  var text = "route,date,departure,sequence,stop,on,off\n"
-  for (route, day, load) in [(7, 2, 20), (7, 3, 80), (7, 4, 30), (8, 2, 40), (8, 3, 80)] {
-    trip = "{route},2026-03-0{day},07:10"
-    text.add("{trip},1,Depot,{load},0\n{trip},2,Mill,0,{load}\n")
-  }
+  text = counts_of(
+    ["Depot", "Mill"],
+    [
+      ("7,2026-03-02,07:10", "20/0 0/20"),
+      ("7,2026-03-03,07:10", "80/0 0/80"),
+      ("7,2026-03-04,07:10", "30/0 0/30"),
+      ("8,2026-03-02,07:10", "40/0 0/40"),
+      ("8,2026-03-03,07:10", "80/0 0/80"),
+    ],
+  )
 
   lines = screen_of(app_of(text), typed)
   "{lines[0][..7]}, {lines[21][..10]}"
@@ -541,7 +541,7 @@ test "any survey can be explored" (
 }
 
 test "the highest limit for crowding can be drawn at every zoom" {
-  text = "route,date,departure,sequence,stop,on,off\n7,2026-03-02,8:00,1,A,9,0\n7,2026-03-02,8:00,2,B,0,8"
+  text = counts_of(["A", "B"], [("7,2026-03-02,8:00", "9/0 0/8")])
   var state = app_of(text, Int.max_value()), session = ui.Session.new((80, 24))
   session.send_keys(each("c", "-c", "tc", "+c"))
   expect render(edit session, edit state).text().contains("Nothing here is crowded")
@@ -582,19 +582,17 @@ fn top_row(frame: tui.Frame, selected: Size) -> Int {
 fn label_for(row: model.Row, is_slot: Bool, chosen: Choices) -> Text {
   trip = row.trips[0]
   weekday = trip.date.weekday()
-  hour = (trip.seconds / 3600).zero_pad(2)
-  minute = (trip.seconds % 3600 / 60).zero_pad(2)
   if is_slot {
     used = row.trips.count(one => one.percent_changed() <= chosen.allowance)
     days = ["Mon-Fri", "Sat    ", "Sun    "][max(weekday - 5, 0)]
-    start = if chosen.summary.by_departure { "{hour}:{minute}" } else { "{hour}:00" }
+    start = if chosen.summary.by_departure { trip.clock() } else { "{trip.clock()[..2]}:00" }
     return "{days} {start}" + "{used}/{row.trips.size} ".pad_start(10)
   }
 
   day = "MonTueWedThuFriSatSun"[3 * weekday - 3..3 * weekday] + "{trip.date.day}".pad_start(3)
   mark = if row.is_excluded { "✗" } else { " " }
   percent = if trip.percent_changed() > 0 { "{trip.percent_changed()}%" } else { "" }
-  "{day} Mar {hour}:{minute} {mark}{percent.pad_start(4)} "
+  "{day} Mar {trip.clock()} {mark}{percent.pad_start(4)} "
 }
 
 fn text_for(cell: model.Cell?, chosen: Choices) -> Text {
@@ -761,7 +759,7 @@ fn expect_caption(frame: tui.Frame, state: App, row: model.Row, chosen: Choices)
 
   share = if cell.percent == 0 { "as counted" } else { "{cell.percent}% rests on corrections" }
   source = if cell.busy_trip is some(busy) {
-    " on {busy.date} {(busy.seconds / 3600).zero_pad(2)}:{(busy.seconds % 3600 / 60).zero_pad(2)}"
+    " on {busy.date} {busy.clock()}"
   } else if state.zoom is :slots {
     " over {cell.trips.with_noun("trip", "trips")}"
   } else {
