@@ -1,31 +1,12 @@
-// A Session runs the view with no terminal.
 import time
 import ./balance { Trust }
-import ./helpers { app_of, counts_of, small_app, ticket_machine_counts, timetabled_counts }
+import ./helpers { app_of, counts_of, small_app, ticket_machine_counts }
 import ./model
 import ./sample
-
-fn render(edit session: ui.Session, edit state: App) -> tui.Frame {
-  session.render((edit provider) => with ui.View = edit provider { show(edit state) })
-}
-
-fn frame_after(typed: Str, size: (Int, Int) = (80, 16)) -> tui.Frame {
-  var state = small_app(), session = ui.Session.new(size)
-  _ = render(edit session, edit state)
-  session.send_keys(typed, uses_alt: false)
-  render(edit session, edit state)
-}
-
-fn lines_after(typed: Str, size: (Int, Int) = (80, 16)) -> List<Text> {
-  frame_after(typed, size).text().lines().map(line => Text(line.trim_end()))
-}
-
-fn style_of(frame: tui.Frame, row: Size, text: Str) -> tui.Style? {
-  frame.runs()[row].first_where(run => run.text.contains(text))?.style
-}
+import ./screens { Screen, small_screen, timetable_screen, trusted_screen }
 
 test "the landscape has every trip, with its loads and how much of them is corrected" {
-  expect lines_after("")[..10].join("\n") == """
+  expect small_screen().lines()[..10].join("\n") == """
     Route 7 (1/2)  6 trips, 2 excluded (over 10%)
     Stops 1-5 of 5         ┌Depot      ┌School
     Trip 1 of 6                ┌Mill       ┌Quay
@@ -40,7 +21,7 @@ test "the landscape has every trip, with its loads and how much of them is corre
 }
 
 test "zooming out shows typical hours, without the excluded trips" {
-  expect lines_after("-")[2..7].join("\n") == """
+  expect small_screen().after("-").lines()[2..7].join("\n") == """
     Hour 1 of 3                ┌Mill       ┌Quay
     Average     trips used         ┌Market
     Mon-Fri 07:00      3/3  39▁ 38▁ 35▁ 28▁  ·
@@ -50,7 +31,7 @@ test "zooming out shows typical hours, without the excluded trips" {
 }
 
 test "zooming in shows one trip's raw and corrected figures" {
-  expect lines_after("j+", (66, 16))[1..9].join("\n") == """
+  expect small_screen((66, 16)).after("j+").lines()[1..9].join("\n") == """
     Mon  2 Mar 07:40                raw        corrected
     Stop                   on  off load     on  off load
     Whole trip            100   90          95   95
@@ -63,12 +44,12 @@ test "zooming in shows one trip's raw and corrected figures" {
 }
 
 test "a trip's sheet marks a negative raw load, a changed figure and a stop that wasn't served" {
-  expect style_of(frame_after("G+"), 5, "-6") == palette.warning
-  expect style_of(frame_after("j+"), 4, "57") == palette.changed
-  expect lines_after("Gk+")[7] == " 4 School              not served"
+  expect small_screen().after("G+").style_of(5, "-6") == palette.warning
+  expect small_screen().after("j+").style_of(4, "57") == palette.changed
+  expect small_screen().after("Gk+").lines()[7] == " 4 School              not served"
 }
 
-fn caption_after(typed: Str) -> List<Text> { lines_after(typed)[12..14] }
+fn caption_after(typed: Str) -> List<Text> { small_screen().after(typed).lines()[12..14] }
 
 test "the caption says what the selected load rests on" {
   expect caption_after("") == [
@@ -81,7 +62,7 @@ test "the caption says what the selected load rests on" {
   ]
   expect caption_after("jj")[1]
     == "2026-03-02 08:10: excluded, as it needs 60 of 180 ons and offs (34%) changed"
-  expect lines_after("-")[11..14] == [
+  expect small_screen().after("-").lines()[11..14] == [
     "39 aboard over 3 trips, 3% rests on corrections: Depot → Mill",
     "Mon-Fri 07:00: averages 3 trips, and leaves out 0",
     "2 of 3 trips crowded on this leg, and 2 of 3 anywhere",
@@ -91,62 +72,62 @@ test "the caption says what the selected load rests on" {
 test "the caption says why a cell is empty" {
   expect caption_after("llll")[0] == "The end of the route: Quay"
   expect caption_after("Gkll")[0] == "This trip doesn't run here: Market → School"
-  expect lines_after("G-")[11] == "No usable trip runs here: Depot → Mill"
+  expect small_screen().after("G-").lines()[11] == "No usable trip runs here: Depot → Mill"
 }
 
 test "a crowded load is red, unless its trip is excluded" {
-  frame = frame_after("")
-  expect style_of(frame, 7, "70")?.background == :numbered(160)
-  expect style_of(frame, 6, "60") == palette.excluded
+  screen = small_screen()
+  expect screen.style_of(7, "70")?.background == :numbered(160)
+  expect screen.style_of(6, "60") == palette.excluded
 }
 
 test "a jump says what it found, until the next key" {
-  expect lines_after("cc")[15] == "Crowded stretch 2 of 3"
-  expect lines_after("X")[15] == "Excluded trip 2 of 2"
-  expect lines_after("cj")[15].starts_with("arrows pan")
+  expect small_screen().after("cc").lines()[15] == "Crowded stretch 2 of 3"
+  expect small_screen().after("X").lines()[15] == "Excluded trip 2 of 2"
+  expect small_screen().after("cj").lines()[15].starts_with("arrows pan")
 }
 
 test "v shows the percentage of each load that rests on corrections" {
-  expect lines_after("v")[5] == "Mon  2 Mar 07:40    6%   6▁ 20▂ 13▁ 14▁  ·"
-  expect style_of(frame_after("v"), 5, "20")?.background == :numbered(127)
-  expect lines_after("vv") == lines_after("")
+  expect small_screen().after("v").lines()[5] == "Mon  2 Mar 07:40    6%   6▁ 20▂ 13▁ 14▁  ·"
+  expect small_screen().after("v").style_of(5, "20")?.background == :numbered(127)
+  expect small_screen().after("vv").lines() == small_screen().lines()
 }
 
 test "lowering the allowance takes a trip out of the averages, and raising it puts it back" {
-  expect lines_after("-<<<<")[4].starts_with("Mon-Fri 07:00      3/3  39")
-  expect lines_after("-<<<<<")[4].starts_with("Mon-Fri 07:00      2/3  30")
-  expect lines_after("-<<<<<>") == lines_after("-<<<<")
-  expect lines_after("<".repeat(12))[0].ends_with("3 excluded (over 0%)")
-  expect lines_after(">".repeat(95))[0].ends_with("0 excluded (over 100%)")
+  expect small_screen().after("-<<<<").lines()[4].starts_with("Mon-Fri 07:00      3/3  39")
+  expect small_screen().after("-<<<<<").lines()[4].starts_with("Mon-Fri 07:00      2/3  30")
+  expect small_screen().after("-<<<<<>").lines() == small_screen().after("-<<<<").lines()
+  expect small_screen().after("<".repeat(12)).lines()[0].ends_with("3 excluded (over 0%)")
+  expect small_screen().after(">".repeat(95)).lines()[0].ends_with("0 excluded (over 100%)")
 }
 
 test "? lists the keys, Esc closes the list, and a listed key works at once" {
-  expect frame_after("?").text().contains("the next or previous crowded stretch")
-  expect lines_after("?\x1b") == lines_after("") and lines_after("??") == lines_after("")
-  expect lines_after("?c") == lines_after("c")
+  expect small_screen().after("?").text().contains("the next or previous crowded stretch")
+  expect small_screen().after("?\x1b").lines() == small_screen().lines()
+    and small_screen().after("??").lines() == small_screen().lines()
+  expect small_screen().after("?c").lines() == small_screen().after("c").lines()
 }
 
 test "on a short screen, Page Down scrolls to the end of the help" {
-  expect not frame_after("?", (60, 14)).text().contains("Esc to close")
-  expect frame_after("?\x1b[6~", (60, 14)).text().contains("Esc to close")
+  expect not small_screen((60, 14)).after("?").text().contains("Esc to close")
+  expect small_screen((60, 14)).after("?\x1b[6~").text().contains("Esc to close")
 }
 
 test "q quits on a screen of any size, even from the help" {
-  var state = small_app(), session = ui.Session.new(each((80, 24), (20, 3), (1, 1)))
-  session.send_keys(each("q", "?q"))
-  _ = render(edit session, edit state)
-  expect session.has_quit()
+  size = each((80, 24), (20, 3), (1, 1))
+  expect Screen.new(small_app(), size, typed_ahead: each("q", "?q")).has_quit()
 }
 
 test "a stop name that's cut off by the screen's edge says so" {
-  expect lines_after("", (40, 16))[1].ends_with("┌Sch…")
+  expect small_screen((40, 16)).lines()[1].ends_with("┌Sch…")
 }
 
 test "so does a figure, so that it can't be read as a smaller one" {
-  expect lines_after("j+", (51, 12))[4] == " 1 Depot               60    0   60     57    0   …"
-  expect lines_after("j", (25, 12))[5] == "Mon  2 Mar 07:40    6%  …"
-  expect lines_after("j", (20, 12))[6] == "Mon  2 Mar 08:10 ✗ …"
-  expect lines_after("-", (20, 12))[4] == "Mon-Fri 07:00      …"
+  expect small_screen((51, 12)).after("j+").lines()[4]
+    == " 1 Depot               60    0   60     57    0   …"
+  expect small_screen((25, 12)).after("j").lines()[5] == "Mon  2 Mar 07:40    6%  …"
+  expect small_screen((20, 12)).after("j").lines()[6] == "Mon  2 Mar 08:10 ✗ …"
+  expect small_screen((20, 12)).after("-").lines()[4] == "Mon-Fri 07:00      …"
 }
 
 test "so do the counts above the grid" {
@@ -157,10 +138,7 @@ test "so do the counts above the grid" {
     ("tG", 17, "Stops 1-1 of 18", "Departure 68 of …"),
     ("tG", 18, "Stops 1-1 of 18", "Departure 68 of 68"),
   ] {
-    var state = copy month, session = ui.Session.new((columns, 24))
-    session.send_keys(typed)
-    screen = render(edit session, edit state).text()
-    expect screen.lines()[1..3].map(line => line.trim_end()) == [stops, rows]
+    expect Screen.new(month, (columns, 24)).after(typed).lines()[1..3] == [stops, rows]
   }
 }
 
@@ -180,9 +158,7 @@ test "at any width, a line that leaves off in a figure, or before its total, end
   for typed in ["Gc", "-G", "tbv", "x+"] {
     var narrower = List<Text>()
     for columns in 1..=60 {
-      var state = copy survey, session = ui.Session.new((columns, 12))
-      session.send_keys(typed)
-      lines = render(edit session, edit state).text().lines().map(line => Text(line.trim_end()))
+      lines = Screen.new(survey, (columns, 12), typed_ahead: typed).lines()
       for at, cut in narrower {
         // A line that ended in … isn't the start of the wider one.
         added = lines[at].strip_prefix(cut) else continue
@@ -207,29 +183,25 @@ fn named_app(direction: Str, label: Str, stop: Str = "Mill") -> App {
 }
 
 test "long names don't hide that a trip is excluded, or the allowance" {
-  var session = ui.Session.new((80, 24))
-  var state = named_app(
+  state = named_app(
     "to the Airport's North Terminal via the General Hospital and Harbor Road",
     "Northern-Depot-Spring-Timetable-Weekday-042000-block-4411-run-17",
   )
 
-  session.send_keys("+")
-  screen = render(edit session, edit state).text()
+  screen = Screen.new(state).after("+").text()
   expect screen.contains("excluded, as it needs 60 of 120 ons and offs (50%)")
   expect screen.contains("1 trip, 1 excluded (over 10%)")
 }
 
 test "a label that the caption has to shorten is also above the trip's figures" {
-  var state = named_app("out", "Weekday-042000-run-17"), session = ui.Session.new((80, 24))
-  session.send_keys("+")
-  screen = render(edit session, edit state).text()
+  screen = Screen.new(named_app("out", "Weekday-042000-run-17")).after("+").text()
   expect screen.contains("07:00 Weekday…: excluded") and screen.contains("Weekday-042000-run-17")
 }
 
 test "no name pushes a figure off a screen of 80 columns" (letter: Char, size: u8) {
   // Combining marks join the B into one character, which is left out whole if it's too wide.
   name = `"AB` + "{letter}".repeat(Size(size)).replace(`"`, `""`) + `z"`
-  var state = named_app(name, name, name), session = ui.Session.new((80, 12))
+  var screen = Screen.new(named_app(name, name, name), (80, 12))
   leg = "45 aboard, raw 90, 100% rests on corrections"
   verdict = "excluded, as it needs 60 of 120 ons and offs (50%)"
   steps: List<(Text, List<Text>)> = [
@@ -239,17 +211,16 @@ test "no name pushes a figure off a screen of 80 columns" (letter: Char, size: u
   ]
 
   for (key, figures) in steps {
-    session.send_keys(key)
-    screen = render(edit session, edit state).text()
-    expect screen.starts_with("Route 7 A") and screen.contains("1 trip, 1 excluded (over 10%)")
-    for figure in figures { expect screen.contains(figure) }
+    screen = screen.after(key)
+    text = screen.text()
+    expect text.starts_with("Route 7 A") and text.contains("1 trip, 1 excluded (over 10%)")
+    for figure in figures { expect text.contains(figure) }
   }
 }
 
 test "a load of 1,000 doesn't spill into the next cell, and the caption has its figure" {
   text = counts_of(["A", "B", "C"], [("7,2026-03-02,8:00", "1000/0 0/1 0/999")])
-  var state = app_of(text), session = ui.Session.new((80, 24))
-  screen = render(edit session, edit state).text()
+  screen = Screen.new(app_of(text)).text()
   expect screen.contains("1k+ 999   ·") and screen.contains("1000 aboard")
 }
 
@@ -260,10 +231,7 @@ fn busy_hour_line(usable: Size, excluded: Size) -> Text {
     text.add("7,{bus},2026-03-02,07:00,1,Mill,{if bus < usable { 0 } else { 1 }},0\n")
   }
 
-  var state = app_of(text), session = ui.Session.new((80, 12))
-  session.send_keys("-")
-  frame = render(edit session, edit state)
-  frame.text().lines()[4]
+  Screen.new(app_of(text), (80, 12)).after("-").lines()[4]
 }
 
 test "an hour's thousand trips don't run into its time" {
@@ -279,23 +247,23 @@ test "an hour's counts of any width stay between its time and its cells" {
 }
 
 test "a cell with no gauge is colored across its whole width" {
-  expect style_of(frame_after(""), 7, " 50  70 ")?.background == :numbered(160)
+  expect small_screen().style_of(7, " 50  70 ")?.background == :numbered(160)
 }
 
 test "a small screen follows the cursor" {
-  lines = lines_after("Glll", (32, 10))
+  lines = small_screen((32, 10)).after("Glll").lines()
   expect lines[1].starts_with("Stops 3-4 of 5") and lines[2].starts_with("Trip 6 of 6")
   expect lines.any(line => line.starts_with("Sat  7 Mar 09:00"))
 }
 
 test "Page Down moves by the rows on the screen" {
-  expect lines_after("\x1b[6~", (80, 12))[2].starts_with("Trip 5 of 6")
-  expect lines_after("t\x1b[6~", (80, 12))[2].starts_with("Departure 4 of 6")
+  expect small_screen((80, 12)).after("\x1b[6~").lines()[2].starts_with("Trip 5 of 6")
+  expect small_screen((80, 12)).after("t\x1b[6~").lines()[2].starts_with("Departure 4 of 6")
 }
 
 test "Tab and Shift-Tab change the route" {
-  expect lines_after("\t")[0].starts_with("Route 9 (2/2)  2 trips, 0 excluded")
-  expect lines_after("\t\x1b[Z")[0].starts_with("Route 7")
+  expect small_screen().after("\t").lines()[0].starts_with("Route 9 (2/2)  2 trips, 0 excluded")
+  expect small_screen().after("\t\x1b[Z").lines()[0].starts_with("Route 7")
 }
 
 test "each key does what the help says" {
@@ -315,77 +283,77 @@ test "each key does what the help says" {
     ("x", 3, "Depot → Mill"),
     ("X", 6, "Depot → Mill"),
   ] {
-    lines = lines_after(typed)
+    lines = small_screen().after(typed).lines()
     expect lines[2].starts_with("Trip {trip} of 6") and lines[12].ends_with(leg)
   }
 
-  expect lines_after("\r") == lines_after("+") and lines_after("\x1b") == lines_after("-")
-}
-
-fn timetable_frame(typed: Str) -> tui.Frame {
-  var state = app_of(timetabled_counts()), session = ui.Session.new((80, 24))
-  session.send_keys(typed, uses_alt: false)
-  render(edit session, edit state)
-}
-
-fn timetable_lines(typed: Str) -> List<Text> {
-  timetable_frame(typed).text().lines().map(line => Text(line.trim_end()))
+  expect small_screen().after("\r").lines() == small_screen().after("+").lines()
+    and small_screen().after("\x1b").lines() == small_screen().after("-").lines()
 }
 
 test "t shows a row for each departure" {
-  expect timetable_lines("t")[2..8].join("\n").trim_end() == """
+  expect timetable_screen().after("t").lines()[2..8].join("\n").trim_end() == """
     Departure 1 of 3           ┌Mill
     Average     trips used         ┌Quay
     Mon-Fri 07:10      7/8  45▁ 33▁  ·
     Mon-Fri 07:40      1/1   ·   8   ·
     Sat     07:10      0/1   ·   ·   ·
     """
-  expect timetable_lines("t").has("Mon-Fri 07:10: averages 7 trips, and leaves out 1")
+  expect timetable_screen()
+    .after("t")
+    .lines()
+    .has("Mon-Fri 07:10: averages 7 trips, and leaves out 1")
 }
 
 test "zooming out returns to hours or departures, whichever she used last" {
-  expect timetable_lines("t+-") == timetable_lines("t")
-  expect timetable_lines("tt+-") == timetable_lines("-")
+  expect timetable_screen().after("t+-").lines() == timetable_screen().after("t").lines()
+  expect timetable_screen().after("tt+-").lines() == timetable_screen().after("-").lines()
 }
 
 test "b shows busy-day loads, and names the earliest trip that carried one" {
-  lines = timetable_lines("tb")
+  lines = timetable_screen().after("tb").lines()
   expect lines[3].starts_with("Busy day") and lines[4] == "Mon-Fri 07:10      7/8  52▁ 40   ·"
   expect lines.has("52 aboard on 2026-03-04 07:10, 4% rests on corrections: Depot → Mill")
-  expect timetable_lines("tbv")[4] == "Mon-Fri 07:10      7/8   4▁  0   ·"
-  expect timetable_lines("tbb") == timetable_lines("t")
+  expect timetable_screen().after("tbv").lines()[4] == "Mon-Fri 07:10      7/8   4▁  0   ·"
+  expect timetable_screen().after("tbb").lines() == timetable_screen().after("t").lines()
 }
 
 test "the colors and c go by the load that's chosen" {
-  expect style_of(timetable_frame("tbl"), 4, "52")?.background == :numbered(160)
-  expect timetable_lines("tbc")[23] == "Crowded stretch 1 of 1"
-  expect timetable_lines("tc")[23] == "Nothing here is crowded"
+  expect timetable_screen().after("tbl").style_of(4, "52")?.background == :numbered(160)
+  expect timetable_screen().after("tbc").lines()[23] == "Crowded stretch 1 of 1"
+  expect timetable_screen().after("tc").lines()[23] == "Nothing here is crowded"
 }
 
 test "+ selects the busy day's trip, and - returns to the busy days" {
-  expect timetable_lines("tbc+")[21].starts_with("2026-03-04 07:10: balanced")
-  expect timetable_lines("tbc+-") == timetable_lines("tb")
+  expect timetable_screen().after("tbc+").lines()[21].starts_with("2026-03-04 07:10: balanced")
+  expect timetable_screen().after("tbc+-").lines() == timetable_screen().after("tb").lines()
 }
 
 test "busy-day loads follow the allowance" {
-  expect timetable_lines("tb>>>")[4] == "Mon-Fri 07:10      8/8  60  45▃  ·"
-  expect timetable_lines("tb>>>").has("60 aboard on 2026-03-03 07:10, as counted: Depot → Mill")
-  expect timetable_lines("tb>>>l")
+  expect timetable_screen().after("tb>>>").lines()[4] == "Mon-Fri 07:10      8/8  60  45▃  ·"
+  expect timetable_screen()
+    .after("tb>>>")
+    .lines()
+    .has("60 aboard on 2026-03-03 07:10, as counted: Depot → Mill")
+  expect timetable_screen()
+    .after("tb>>>l")
+    .lines()
     .has("45 aboard on 2026-03-06 07:10, 34% rests on corrections: Mill → Quay")
-  expect timetable_lines("tb>>>b")[4] == "Mon-Fri 07:10      8/8  49▁ 35▁  ·"
+  expect timetable_screen().after("tb>>>b").lines()[4] == "Mon-Fri 07:10      8/8  49▁ 35▁  ·"
 }
 
 test "hours have busy days too, and t keeps that choice and the stop" {
-  expect timetable_lines("-")[4] == "Mon-Fri 07:00      8/9  45▁ 30▁  ·"
-  expect timetable_lines("-b")[4] == "Mon-Fri 07:00      8/9  52▁ 40   ·"
-  expect timetable_lines("-blt") == timetable_lines("tbl")
-  expect timetable_lines("-bltjx")[21].starts_with("2026-03-07 07:10: excluded")
+  expect timetable_screen().after("-").lines()[4] == "Mon-Fri 07:00      8/9  45▁ 30▁  ·"
+  expect timetable_screen().after("-b").lines()[4] == "Mon-Fri 07:00      8/9  52▁ 40   ·"
+  expect timetable_screen().after("-blt").lines() == timetable_screen().after("tbl").lines()
+  expect timetable_screen().after("-bltjx").lines()[21].starts_with("2026-03-07 07:10: excluded")
 }
 
 test "among trips, and in one trip, b does nothing" {
   before = each("c", "+", "tb+", "tb++")
   after = each("", "--")
-  expect timetable_lines("{before}b{after}") == timetable_lines("{before}{after}")
+  expect timetable_screen().after("{before}b{after}").lines()
+    == timetable_screen().after("{before}{after}").lines()
 }
 
 test "the captions say how often the usable trips were crowded, on the leg and anywhere" {
@@ -397,28 +365,19 @@ test "the captions say how often the usable trips were crowded, on the leg and a
     ("tb>>>", "4 of 8 trips crowded on this leg, and 5 of 8 anywhere"),
     ("-bl", "1 of 8 trips crowded on this leg, and 4 of 8 anywhere"),
   ] {
-    expect timetable_lines(typed)[21] == expected
+    expect timetable_screen().after(typed).lines()[21] == expected
   }
 }
 
 test "at 80 by 24, the captions of the sample's 17:00 to Heath Gate can be read, and all the help" {
-  var state = app_of(sample.month()), session = ui.Session.new((80, 24))
-  session.send_keys("\ttg{"j".repeat(22)}bc")
-  screen = render(edit session, edit state).text()
+  screen = Screen.new(app_of(sample.month())).after("\ttg{"j".repeat(22)}bc")
   expect screen.lines()[19..22].all(line => not line.contains("…"))
-  expect screen.contains("Mon-Fri 17:00: ") and screen.contains("15 of 21 anywhere")
+  expect screen.text().contains("Mon-Fri 17:00: ") and screen.text().contains("15 of 21 anywhere")
 
-  session.send_keys("?")
-  help = render(edit session, edit state).text()
+  help = screen.after("?").text()
   for (key, meaning) in keys.help { expect help.contains(key.pad_end(17) + meaning) }
   expect help.contains("timetabled departures") and help.contains("busy-day loads")
   expect help.contains("Esc to close this.")
-}
-
-fn screen_of(take state: App, typed: Str) -> List<Text> {
-  var session = ui.Session.new((80, 24))
-  session.send_keys(typed, uses_alt: false)
-  render(edit session, edit state).text().lines().map(line => Text(line.trim_end()))
 }
 
 // The route and the date of the trip that these keys select.
@@ -434,7 +393,7 @@ fn trip_after(typed: Str) -> Text {
     ],
   )
 
-  lines = screen_of(app_of(text), typed)
+  lines = Screen.new(app_of(text)).after(typed).lines()
   "{lines[0][..7]}, {lines[21][..10]}"
 }
 
@@ -448,12 +407,8 @@ test "going to another route's slots and back keeps the last trip" {
 
 test "among trips, Tab selects one" { expect trip_after("\t-+") == "Route 8, 2026-03-02" }
 
-fn trusted_lines(typed: Str) -> List<Text> {
-  screen_of(app_of(ticket_machine_counts(), trust: :ons), typed)
-}
-
 test "with the ons trusted, the offs take the whole correction" {
-  expect trusted_lines("")[4..10].join("\n") == """
+  expect trusted_screen().lines()[4..10].join("\n") == """
     Mon  2 Mar 07:10    8%  40  52  31▁  ·
     Tue  3 Mar 07:10    4%  50  41▁ 25▁  ·
     Wed  4 Mar 07:10   10%  10  30▁ 16▁  ·
@@ -461,45 +416,54 @@ test "with the ons trusted, the offs take the whole correction" {
     Fri  6 Mar 07:10 ✗ 13%  90  51▁ 26▄  ·
     Mon  9 Mar 07:10        30  25  20   ·
     """
-  expect trusted_lines("l")[20] == "52 aboard, raw 52, as counted: Mill → Market"
-  expect trusted_lines("ll")[20] == "31 aboard, raw 34, 10% rests on corrections: Market → Quay"
-  expect trusted_lines("jj")[21].ends_with("balanced by changing 8 of 80 ons and offs (10%)")
+  expect trusted_screen().after("l").lines()[20] == "52 aboard, raw 52, as counted: Mill → Market"
+  expect trusted_screen().after("ll").lines()[20]
+    == "31 aboard, raw 34, 10% rests on corrections: Market → Quay"
+  expect trusted_screen()
+    .after("jj")
+    .lines()[21]
+    .ends_with("balanced by changing 8 of 80 ons and offs (10%)")
 }
 
 test "c and one trip's figures follow the trusted ons" {
-  expect trusted_lines("c")[20].starts_with("52 aboard")
-  expect trusted_lines("c")[23] == "Crowded stretch 1 of 2"
+  expect trusted_screen().after("c").lines()[20].starts_with("52 aboard")
+  expect trusted_screen().after("c").lines()[23] == "Crowded stretch 1 of 2"
   for (typed, offs) in [
     ("c+", [0, 0, 21, 31]),
     ("j+", [0, 9, 16, 25]),
     ("jj+", [0, 10, 14, 16]),
     ("jjj+", [0, 8, 7, 10]),
   ] {
-    expect trusted_lines(typed)[4..8].filter_map(line => line[42..47].trim().to_int()) == offs
+    expect trusted_screen()
+        .after(typed)
+        .lines()[4..8]
+        .filter_map(line => line[42..47].trim().to_int())
+      == offs
   }
 }
 
 test "averages, busy days and the counts of crowded trips follow the trusted ons" {
-  expect trusted_lines("t")[4..6] == ["Mon-Fri 07:10      5/6  30▁ 33▁ 20▁  ·", ""]
-  expect trusted_lines("tb")[4] == "Mon-Fri 07:10      5/6  50  52  31▁  ·"
-  expect trusted_lines("tl")[21] == "1 of 5 trips crowded on this leg, and 2 of 5 anywhere"
+  expect trusted_screen().after("t").lines()[4..6] == ["Mon-Fri 07:10      5/6  30▁ 33▁ 20▁  ·", ""]
+  expect trusted_screen().after("tb").lines()[4] == "Mon-Fri 07:10      5/6  50  52  31▁  ·"
+  expect trusted_screen().after("tl").lines()[21]
+    == "1 of 5 trips crowded on this leg, and 2 of 5 anywhere"
 }
 
 test "the top line says that the ons are trusted, at every zoom" {
-  expect trusted_lines(each("", "+", "-", "t", "tb"))[0]
+  expect trusted_screen().after(each("", "+", "-", "t", "tb")).lines()[0]
     == "Route 7 (1/1)  ons trusted  6 trips, 1 excluded (over 10%)"
 }
 
 test "unless the ons are trusted, they share the correction, and the top line has no mark" {
-  lines = screen_of(app_of(ticket_machine_counts()), "")
+  lines = Screen.new(app_of(ticket_machine_counts())).lines()
   expect lines[0] == "Route 7 (1/1)  6 trips, 1 excluded (over 10%)"
   expect lines[4] == "Mon  2 Mar 07:10    8%  37▁ 48▁ 29▁  ·"
 }
 
 test "at 80 columns, the sample's top line loses nothing to the mark" {
   typed = each("", "\t") + each("", "<", ">").repeat(90)
-  expect screen_of(app_of(sample.month(), trust: :ons), typed)[0]
-    == screen_of(app_of(sample.month()), typed)[0].replace(")  ", ")  ons trusted  ")
+  expect Screen.new(app_of(sample.month(), trust: :ons)).after(typed).lines()[0]
+    == Screen.new(app_of(sample.month())).after(typed).lines()[0].replace(")  ", ")  ons trusted  ")
 }
 
 test "a long route name makes room for the mark and for large figures" {
@@ -508,8 +472,14 @@ test "a long route name makes room for the mark and for large figures" {
     text.add("7 to the Airport's North Terminal,{bus},2026-03-02,7:00,1,A,1,0\n")
   }
 
-  expect screen_of(app_of(text, trust: :ons), "")[0]
+  expect Screen.new(app_of(text, trust: :ons)).lines()[0]
     == "Route 7 to the Airpo… (1/1)  ons trusted  1,000 trips, 1,000 excluded (over 10%)"
+}
+
+test "keys that arrive before the first screen is drawn do the same" {
+  typed = each("jl", "tbc+", "\t-", "x+?")
+  expect Screen.new(small_app(), (80, 16), typed_ahead: typed).lines()
+    == small_screen().after(typed).lines()
 }
 
 const all_keys = "hjklgG[]\t +-cCxXtbv<>?"
@@ -517,7 +487,7 @@ const all_keys = "hjklgG[]\t +-cCxXtbv<>?"
 test "any keys can be typed on a screen of any size" (choices: List<u8>, columns: u8, rows: u8) {
   var typed = Text()
   for choice in choices { typed.push(all_keys[choice % all_keys.size]) }
-  _ = frame_after(typed, (Int(columns % 100), Int(rows % 30)))
+  _ = small_screen((Int(columns % 100), Int(rows % 30))).after(typed)
 }
 
 // This includes routes with one stop, trips with gaps, and counts from a jammed clicker.
@@ -532,19 +502,17 @@ test "any survey can be explored" (
     text.add("{stop},Stop\t{stop},{on},{off}\n")
   }
 
-  var state = app_of(text, crowded), session = ui.Session.new((60, 14))
+  var screen = Screen.new(app_of(text, crowded), (60, 14))
   for choice in choices {
-    session.send_keys(all_keys[choice % all_keys.size..][..1])
-    screen = render(edit session, edit state).text()
-    expect screen.starts_with(if state.is_showing_help { "╭ Keys" } else { "Route " })
+    screen = screen.after(all_keys[choice % all_keys.size..][..1])
+    expect screen.text().starts_with(if screen.state.is_showing_help { "╭ Keys" } else { "Route " })
   }
 }
 
 test "the highest limit for crowding can be drawn at every zoom" {
   text = counts_of(["A", "B"], [("7,2026-03-02,8:00", "9/0 0/8")])
-  var state = app_of(text, Int.max_value()), session = ui.Session.new((80, 24))
-  session.send_keys(each("c", "-c", "tc", "+c"))
-  expect render(edit session, edit state).text().contains("Nothing here is crowded")
+  screen = Screen.new(app_of(text, Int.max_value())).after(each("c", "-c", "tc", "+c"))
+  expect screen.text().contains("Nothing here is crowded")
 }
 
 // The tests below compare the screen with what ./model works out from the file.
@@ -802,11 +770,12 @@ fn expect_true_screens(
   trust: Trust,
 ) {
   routes = model.routes_in(text, trust)
-  var state = app_of(text, crowded, trust), session = ui.Session.new(size), chosen = Choices {}
+  var screen = Screen.new(app_of(text, crowded, trust), size), chosen = Choices {}
   for at in 0..typed.size {
-    session.send_keys(typed[at..at + 1])
-    chosen.follow(typed[at..at + 1], routes.size, state.zoom is :slots)
-    frame = render(edit session, edit state)
+    chosen.follow(typed[at..at + 1], routes.size, screen.state.zoom is :slots)
+    screen = screen.after(typed[at..at + 1])
+    frame = screen.frame
+    state = screen.state
 
     route = routes[chosen.route]
     trips = route.trip_rows(chosen.allowance)
@@ -859,11 +828,10 @@ test "the sample month's screens agree with its counts" {
 test "going down the landscape shows every trip, whatever is excluded" (seed: u64) {
   text = model.drawn_survey(seed)
   trips = model.routes_in(text)[0].trip_rows(10)
-  var state = app_of(text), session = ui.Session.new((80, 10))
+  var screen = Screen.new(app_of(text), (80, 10))
   for at, trip in trips {
-    screen = render(edit session, edit state).text()
-    expect screen.contains("Trip {at + 1} of {trips.size}")
-    expect screen.contains(label_for(trip, false, Choices {}))
-    session.send_keys("j")
+    expect screen.text().contains("Trip {at + 1} of {trips.size}")
+    expect screen.text().contains(label_for(trip, false, Choices {}))
+    screen = screen.after("j")
   }
 }
