@@ -1,4 +1,5 @@
-import ./screens { small_screen, timetable_screen }
+import ./helpers { app_of, counts_of }
+import ./screens { Screen, small_screen, timetable_screen }
 
 fn caption_after(typed: Str) -> List<Text> { small_screen().after(typed).lines()[12..14] }
 
@@ -17,6 +18,14 @@ test "the caption says what the selected load rests on" {
     "39 aboard over 3 trips, 3% rests on corrections: Depot → Mill",
     "Mon-Fri 07:00: averages 3 trips, and leaves out 0",
     "2 of 3 trips crowded on this leg, and 2 of 3 anywhere",
+  ]
+}
+
+test "corrections that cancel within a trip leave its load as counted" {
+  text = counts_of(["Depot", "Mill"], [("7,2026-03-02,07:10", "11/1 0/10")])
+  expect Screen.new(app_of(text)).lines()[20..22] == [
+    "10 aboard, raw 10, as counted: Depot → Mill",
+    "2026-03-02 07:10: balanced by changing 2 of 22 ons and offs (10%)",
   ]
 }
 

@@ -1,5 +1,6 @@
 // Types each key on a screen. What the actions do in detail is in app.tests.
 import ./helpers { app_of, counts_of, small_app }
+import ./sample
 import ./screens { Screen, small_screen, timetable_screen }
 
 // Moving
@@ -34,6 +35,29 @@ test "Page Down moves by the rows on the screen" {
   expect small_screen((80, 12)).after("t\x1b[6~").lines()[2].starts_with("Departure 4 of 6")
 }
 
+test "= is the same as +, and Space as Page Down" {
+  screen = Screen.new(app_of(sample.month()))
+  expect screen.after("=").frame.runs() == screen.after("+").frame.runs()
+  expect screen.after(" ").frame.runs() == screen.after("\x1b[6~").frame.runs()
+  expect screen.after(" ").lines()[2].starts_with("Trip 17 of 901")
+}
+
+test "[ and ] go by the selected trip's time, so they drift after a day that lacks it" {
+  text = counts_of(
+    ["Depot", "Mill"],
+    [
+      ("7,2026-03-02,07:10", "5/0 0/5"),
+      ("7,2026-03-03,17:00", "5/0 0/5"),
+      ("7,2026-03-04,07:10", "5/0 0/5"),
+      ("7,2026-03-04,17:00", "5/0 0/5"),
+    ],
+  )
+
+  screen = Screen.new(app_of(text)).after("]]")
+  expect screen.lines()[21].starts_with("2026-03-04 17:00")
+  expect screen.after("[[").lines()[21].starts_with("2026-03-02 07:10")
+}
+
 test "Tab and Shift-Tab change the route" {
   expect small_screen().after("\t").lines()[0].starts_with("Route 9 (2/2)  2 trips, 0 excluded")
   expect small_screen().after("\t\x1b[Z").lines()[0].starts_with("Route 7")
@@ -62,6 +86,12 @@ test "among trips, and in one trip, b does nothing" {
   after = each("", "--")
   expect timetable_screen().after("{before}b{after}").lines()
     == timetable_screen().after("{before}{after}").lines()
+}
+
+test "in one trip, v changes nothing there, but switches the grid that - returns to" {
+  screen = Screen.new(app_of(sample.month()))
+  expect screen.after("+v").frame.runs() == screen.after("+").frame.runs()
+  expect screen.after("+v-").frame.runs() == screen.after("v").frame.runs()
 }
 
 // The route and the date of the trip that these keys select.

@@ -266,3 +266,14 @@ test "empty rows above the headings count in line numbers" {
   give_files([below_empty_rows().replace("Mill,8", "Mill,")])
   expect_refusal(`1.csv: line 5: column on should be a whole number, 0 or more, not ""`)
 }
+
+test "empty rows above the headings can have a separator of their own, but only one" {
+  rest = "{columns}\n7,2026-03-02,07:10,1,Depot,5,0\n7,2026-03-02,07:10,2,Mill,0,5\n"
+  if each(true, false) {
+    give_files([";;\n;;\n{rest}"])
+    expect_report(["7,,Mon-Fri,07:10,1,Depot,1,0,5,0,5,0"])
+  } else {
+    give_files([";;\n|\n{rest}"])
+    expect_refusal("1.csv: line 2: there's no column called route")
+  }
+}

@@ -1,5 +1,5 @@
 import ./balance { Trust }
-import ./helpers { report_of, ticket_machine_counts, timetabled_counts }
+import ./helpers { counts_of, report_of, ticket_machine_counts, timetabled_counts }
 import ./model
 import ./sample
 import ./trip { Allowance }
@@ -51,6 +51,11 @@ test "the figures follow whether the ons are trusted" {
   ]
 }
 
+test "corrections that cancel within a trip aren't in its load's corrected_percent" {
+  expect lines_for(counts_of(["Depot", "Mill"], [("7,2026-03-02,07:10", "11/1 0/10")]))
+    == ["7,,Mon-Fri,07:10,1,Depot,1,0,10,0,10,0"]
+}
+
 const header = "route,direction,trip,date,departure,sequence,stop,on,off\n"
 
 test "twenty buses that leave together are one departure" {
@@ -62,6 +67,19 @@ test "twenty buses that leave together are one departure" {
 
   expect lines_for(counts, crowded: 18)
     == [`N 1,out,Mon-Fri,25:10,10,"Quay, ""East""",20,0,11,0,17,3`]
+}
+
+test "directions that differ in case are kept apart, and a sequence is written as a plain number" {
+  rows = """
+    7,Out,,2026-03-02,07:10,010,Depot,5,0
+    7,Out,,2026-03-02,07:10,020,Mill,0,5
+    7,out,,2026-03-02,07:10,10,Depot,6,0
+    7,out,,2026-03-02,07:10,20,Mill,0,6
+    """
+  expect lines_for(header + rows) == [
+    "7,Out,Mon-Fri,07:10,10,Depot,1,0,5,0,5,0",
+    "7,out,Mon-Fri,07:10,10,Depot,1,0,6,0,6,0",
+  ]
 }
 
 test "any name reads back whole" (middle: Text) {

@@ -136,6 +136,19 @@ test "rows that contradict each other are refused" {
     == "line 3: stop 1 of this route is Quay here, but was Mill before"
 }
 
+test "a row that's wrong in several ways is refused for its cells, its direction, and then its stop" {
+  above = """
+    route,direction,trip,date,departure,sequence,stop,on,off
+    7,out,A,2026-03-02,07:10,1,Depot,5,0
+    """
+  expect complaint("{above}\n7,,,2026-03-02,07:10,1,Mill,x,0")
+    == "line 3: column on should be a whole number, 0 or more, not x"
+  expect complaint("{above}\n7,,,2026-03-02,07:10,1,Mill,5,0")
+    == "line 3: this row has no direction, but an earlier row of its route has one"
+  expect complaint("{above}\n7,out,,2026-03-02,07:10,1,Mill,5,0")
+    == "line 3: stop 1 of this route is Mill here, but was Depot before"
+}
+
 test "a trip's counts can add up to a billion, and no more" {
   first = header + "7,2026-03-02,08:00,1,Mill,600000000,0\n7,2026-03-02,08:00,2,Quay,"
   expect routes_in([first + "0,400000000"])[0].trips[0].people_counted == max_people
@@ -148,6 +161,11 @@ test "a file that isn't a table of counts is refused" {
   expect complaint("route,date,departure,sequence,stop,on\n")
     == "line 1: there's no column called off"
   expect complaint(header + "7,\"2026") == "line 2: a quote isn't closed"
+}
+
+test "headings that differ only in case are the same heading twice" {
+  expect complaint("route,date,departure,sequence,stop,on,off,ON\n")
+    == "line 1: two columns have the same name"
 }
 
 test "a missing column is reported on the header's own line" {
