@@ -48,6 +48,9 @@ pub type Action =
   | switch_measure
   | allow(Direction)
 
+// Which route a trip belongs to, and its position among that route's trips.
+type TripId { route: Size, position: Size }
+
 // The cursor is on the leg that leaves `stop`, in one of the rows of the landscape.
 pub type App {
   // The state is copied for each key, so the counts are shared.
@@ -58,10 +61,9 @@ pub type App {
   pub readonly grouping: Grouping = :hours,
   pub readonly statistic: Statistic = :average,
   pub readonly measure: Measure = :loads,
-  // The trip is remembered while she looks at slots, even another route's, so that zooming back in
-  // can return to it.
-  trip_route_index: Size = 0,
-  trip_index: Size = 0,
+  // The selected trip, which only `select_trip` sets. It's remembered while she looks at slots,
+  // even another route's, so that zooming back in can return to it.
+  last_trip: TripId = TripId { route: 0, position: 0 },
   slot_index: Size = 0,
   pub readonly stop: Size = 0,
   // What the last action found. The next one clears it.
@@ -69,7 +71,7 @@ pub type App {
   pub is_showing_help: Bool = false,
 }
   claim @route_index < @routes.size
-  claim @zoom is :slots or @trip_route_index == @route_index
+  claim @zoom is :slots or @last_trip.route == @route_index
 
 pub fn App.new(take routes: List<Route>, limits: Limits) -> App {
   require routes.size > 0
@@ -83,12 +85,18 @@ pub fn App.new(take routes: List<Route>, limits: Limits) -> App {
 
 pub fn App.route(self) -> read Route { @routes[@route_index].value }
 pub fn App.route_count(self) -> Size { @routes.size }
-pub fn App.trip(self) -> read Trip { @routes[@trip_route_index].value.trips[@trip_index] }
 pub fn App.slots(self) -> [Slot] { @route().slots(@grouping) }
 pub fn App.slot(self) -> read Slot { @slots()[@slot_index] }
 
+// Among slots no trip is selected, and the last one may be another route's.
+pub fn App.trip(self) -> read Trip {
+  require @zoom is not :slots
+
+  @route().trips[@last_trip.position]
+}
+
 pub fn App.row(self) -> Size {
-  if @zoom is :slots { @slot_index } else { @trip_index }
+  if @zoom is :slots { @slot_index } else { @last_trip.position }
 }
 
 pub fn App.row_count(self) -> Size {
@@ -103,8 +111,10 @@ pub fn App.act(edit self, action: Action) {
   claim action is :allow(_) or @limits == old @limits
 
   // No key selects a trip that she can't see.
-  claim if @zoom is :slots and (old self).trip() returns last { identical(@trip(), last) }
+  claim if @zoom is :slots { @last_trip == old @last_trip }
 
+  // A single trip has no statistic to switch. So there `b` is like a key that has no action, which
+  // doesn't even clear the notice.
   if action is :switch_statistic and @zoom is not :slots { return }
 
   @notice.clear()

@@ -340,7 +340,8 @@ test "zooming in selects a busy day's trip, and from an empty cell, the trip tha
   for row, slot in route.slot_rows(summary, 10) {
     for stop, cell in slot.cells {
       for remembered in 0..route.trips.size {
-        var state = App { ..zoomed_out, slot_index: row, stop, trip_index: remembered }
+        last_trip = TripId { route: 0, position: remembered }
+        var state = App { ..zoomed_out, slot_index: row, stop, last_trip }
         var averaged = App { ..state, statistic: :average }
         state.act(:zoom_in)
         averaged.act(:zoom_in)

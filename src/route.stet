@@ -1,5 +1,6 @@
 // One direction of one route, with all of its trips.
 import time
+import ./balance { Trust }
 import ./trip { Seconds, Trip }
 import ./typical { Days, Grouping, Slot }
 
@@ -34,6 +35,9 @@ pub fn Route.new(take key: RouteKey, take stops: List<Stop>, take trips: List<Tr
 pub fn Route.name(self) -> Text {
   if @key.direction.is_empty() { @key.route } else { "{@key.route} {@key.direction}" }
 }
+
+// `Survey.into_routes` balances all of a route's trips with the same trust.
+pub fn Route.trust(self) -> Trust { @trips[0].trust }
 
 pub fn Route.slots(self, grouping: Grouping) -> [Slot] {
   match grouping {

@@ -68,7 +68,7 @@ fn handle_keys(edit app: App, page: Size) {
 fn title(app: App, columns: Size) {
   trips = app.route().trips
   excluded = trips.count(trip => not trip.is_usable(app.limits.allowance))
-  mark = if app.trip().trust is :ons { "  ons trusted" } else { "" }
+  mark = if app.route().trust() is :ons { "  ons trusted" } else { "" }
   figures = [
     Run { text: " ({app.route_index + 1}/{app.route_count()})", style: palette.muted },
     Run { text: mark, style: palette.strong },

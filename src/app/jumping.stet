@@ -77,12 +77,11 @@ fn App.jump_to_excluded(edit self, direction: Direction) {
     }
 
     @announce(:excluded, targets.count(place => place.row < row), targets.size)
-    return @show_trip(row)
+    return @select_trip(@route_index, row)
   }
 
-  place =
-    @choose(:excluded, targets, Place { row: @trip_index, stop: @stop }, direction) else return
-  @trip_index = place.row
+  place = @choose(:excluded, targets, Place { row: @row(), stop: @stop }, direction) else return
+  @select_row(place.row)
 }
 
 // Goes round the slots, beginning with the selected one, to the first trip that any left out.
