@@ -45,81 +45,68 @@ fn App.crowded_places(self) -> List<Place> {
   places
 }
 
-fn App.excluded_places(self) -> List<Place> {
-  claim every at in 1..result.size { result[at - 1].row < result[at].row }
-  claim every place in result { @route().trips[place.row].needs_more_than(@limits.allowance) }
-  claim every row, one in @route().trips {
-    if one.needs_more_than(@limits.allowance) { result.any(place => place.row == row) }
+// The positions of the route's excluded trips.
+fn App.excluded_trips(self) -> List<Size> {
+  claim every at in 1..result.size { result[at - 1] < result[at] }
+  claim every position in result { @route().trips[position].needs_more_than(@limits.allowance) }
+  claim every position, one in @route().trips {
+    if one.needs_more_than(@limits.allowance) { result.has(position) }
   }
 
-  var places = List<Place>()
-  for row, one in @route().trips {
-    if not one.is_usable(@limits.allowance) { places.push(Place { row, stop: @stop }) }
+  var excluded = List<Size>()
+  for position, one in @route().trips {
+    if not one.is_usable(@limits.allowance) { excluded.push(position) }
   }
 
-  places
+  excluded
 }
 
 fn App.jump_to_crowded(edit self, direction: Direction) {
-  targets = @crowded_places()
-  place = @choose(:crowded, targets, Place { row: @row(), stop: @stop }, direction) else return
-  @select_row(place.row)
-  @select_stop(place.stop)
+  places = @crowded_places()
+  found = @nearest_place(places, direction)
+  @notice = notice_for(:crowded, found, places.size)
+  if found is some(at) {
+    @select_row(places[at].row)
+    @select_stop(places[at].stop)
+  }
 }
 
 // Slots don't show single trips, so from there this zooms in.
 fn App.jump_to_excluded(edit self, direction: Direction) {
-  targets = @excluded_places()
-  if @zoom is :slots {
-    row = @nearest_left_out(direction) else {
-      @notice = Target.excluded.absence
-      return
-    }
-
-    @announce(:excluded, targets.count(place => place.row < row), targets.size)
-    return @select_trip(@route_index, row)
+  excluded = @excluded_trips()
+  found = if @zoom is not :slots {
+    // Here each trip's position is also its row.
+    @nearest_place(excluded.map(row => Place { row, stop: @stop }), direction)
+  } else if @nearest_left_out(direction) is some(position) {
+    excluded.find(position)
+  } else {
+    none
   }
 
-  place = @choose(:excluded, targets, Place { row: @row(), stop: @stop }, direction) else return
-  @select_row(place.row)
+  @notice = notice_for(:excluded, found, excluded.size)
+  if found is some(at) { @select_trip(@route_index, excluded[at]) }
+}
+
+// Which of these places comes next from the cursor.
+fn App.nearest_place(self, places: [Place], direction: Direction) -> Size? {
+  here = Place { row: @row(), stop: @stop }
+  if direction is :forward { jumps.next(places, here) } else { jumps.previous(places, here) }
 }
 
 // Goes round the slots, beginning with the selected one, to the first trip that any left out.
 fn App.nearest_left_out(self, direction: Direction) -> Size? {
-  claim if result is some(row) { @route().trips[row].needs_more_than(@limits.allowance) }
+  claim if result is some(position) { @route().trips[position].needs_more_than(@limits.allowance) }
 
   slots = @slots()
   for steps in 0..slots.size {
-    for row in slots[(@slot_index + steps * direction.step).floor_mod(slots.size)].trips {
-      if not @route().trips[row].is_usable(@limits.allowance) { return row }
+    for position in slots[(@slot_index + steps * direction.step).floor_mod(slots.size)].trips {
+      if not @route().trips[position].is_usable(@limits.allowance) { return position }
     }
   }
 
   none
 }
 
-fn App.choose(
-  edit self,
-  target: Target,
-  places: [Place],
-  here: Place,
-  direction: Direction,
-) -> Place? {
-  chosen = if direction is :forward {
-    jumps.next(places, here)
-  } else {
-    jumps.previous(places, here)
-  }
-
-  found = chosen else {
-    @notice = target.absence
-    return none
-  }
-
-  @announce(target, found, places.size)
-  places[found]
-}
-
-fn App.announce(edit self, target: Target, position: Size, count: Size) {
-  @notice = "{target.title} {position + 1} of {count}"
+fn notice_for(target: Target, found: Size?, count: Size) -> Text {
+  if found is some(at) { "{target.title} {at + 1} of {count}" } else { Text(target.absence) }
 }
