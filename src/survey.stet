@@ -1,18 +1,12 @@
-// Reads surveyors' counts from CSV, which has a row for each stop of each trip, in any order.
+// Collects the rows of surveyors' counts, and refuses one that contradicts an earlier one.
 part survey/build_routes
 
-import csv
 import time
-import unicode
 import ./balance { Counts, Trust }
-import ./refusal { BadRow, Expected, Problem }
+import ./counts_csv { Row }
+import ./refusal { Problem }
 import ./route { Route, RouteKey, Stop }
 import ./trip { Departure, Seconds, Trip, max_people }
-
-const required_columns = ["route", "date", "departure", "sequence", "stop", "on", "off"]
-
-// Those that `csv.guess_separator` chooses from.
-const separators: [csv.Separator] = [',', ';', '\t', '|']
 
 // The rows that have been read so far, from any number of files.
 pub type Survey {
@@ -58,63 +52,10 @@ spec fn may_be_same_bus(one: Departure, other: Departure) -> Bool {
 
 pub fn Survey.new() -> Survey { Survey { routes: Map() } }
 
-pub fn Survey.add_csv(edit self, text: Str) {
-  skipped = empty_lines_at_top(text)
-  var rest = text
-  for _ in 0..skipped { rest = rest.cut('\n').1 else "" }
-  @add_table(rest) catch bad { fail BadRow { ..bad, line: skipped + bad.line } }
-}
+pub fn Survey.add_csv(edit self, text: Str) { counts_csv.each_row(text, row => @add(row)) }
 
-// How many lines the empty rows above the headings take. Such rows could mislead a guess at the
-// separator, so this tries each one.
-fn empty_lines_at_top(text: Str) -> Size {
-  var lines: Size = 0
-  for separator in separators {
-    var reader = csv.reader(text, separator)
-
-    // A row that isn't CSV is left for `add_table` to report.
-    while (reader.next() catch _ { false }) and is_empty_row(reader.row) {
-      lines = max(lines, reader.line + reader.row.sum(cell => cell.count("\n")))
-    }
-  }
-
-  lines
-}
-
-// Spreadsheets export an empty row as a row of empty cells.
-fn is_empty_row(cells: [Text]) -> Bool { cells.all(cell => unicode.trim(cell).is_empty()) }
-
-fn Survey.add_table(edit self, text: Str) {
-  {
-    var reader = csv.named_reader(text, csv.guess_separator(text))
-    reader.rename_columns(name => unicode.trim(name).lower_ascii())
-    for column in required_columns {
-      if not reader.names.has(column) {
-        fail BadRow { line: reader.line, problem: :missing_column(column) }
-      }
-    }
-
-    while reader.next() {
-      if is_empty_row(reader.row) { continue }
-      @add_row(reader) catch problem { fail BadRow { line: reader.line, problem } }
-    }
-  } catch csv.ParseError(e) {
-    fail BadRow { line: e.line, problem: :not_csv(e.kind) }
-  }
-}
-
-fn Survey.add_row(edit self, row: csv.Reader) {
-  key = RouteKey { route: name_in(row, "route"), direction: cell_in(row, "direction") }
-  departure = Departure {
-    date: time.Date.parse(cell_in(row, "date")) else fail bad_cell(row, "date", :date),
-    time: parse_time(cell_in(row, "departure")) else fail bad_cell(row, "departure", :time),
-    label: cell_in(row, "trip"),
-  }
-
-  sequence = number_in(row, "sequence")
-  stop = name_in(row, "stop")
-  (on, off) = (number_in(row, "on"), number_in(row, "off"))
-
+fn Survey.add(edit self, row: Row) {
+  key = row.key
   edit route_rows = @routes.get_or_insert_by(key, () => {
     is_blank = key.direction.is_empty()
     if @blank_directions.get_or_insert(key.route, is_blank) != is_blank {
@@ -124,7 +65,7 @@ fn Survey.add_row(edit self, row: csv.Reader) {
     RouteRows {}
   })
 
-  route_rows.add(departure, sequence, stop, on, off)
+  route_rows.add(row.departure, row.sequence, row.stop, row.on, row.off)
 }
 
 fn RouteRows.add(edit self, departure: Departure, sequence: Int, stop: Str, on: Int, off: Int) {
@@ -162,36 +103,4 @@ fn RouteRows.add(edit self, departure: Departure, sequence: Int, stop: Str, on: 
   if on > max_people or off > max_people - on - trip_rows.people { fail Problem.too_many_people }
   trip_rows.visits[sequence] = Visit { on, off }
   trip_rows.people += on + off
-}
-
-// A column that's optional and left out reads as empty.
-fn cell_in(row: csv.Reader, column: Str) -> Str { unicode.trim(row.get(column) else "") }
-
-fn name_in(row: csv.Reader, column: Str) -> Str {
-  name = cell_in(row, column)
-  if name.is_empty() { fail bad_cell(row, column, :words) }
-  name
-}
-
-fn number_in(row: csv.Reader, column: Str) -> Int {
-  if cell_in(row, column).to_int() is some(number) and number >= 0 { return number }
-  fail bad_cell(row, column, :number)
-}
-
-fn bad_cell(row: csv.Reader, column: Str, expected: Expected) -> Problem {
-  :bad_cell(column, cell_in(row, column), expected)
-}
-
-// Reads H:MM, HH:MM or either with :SS.
-fn parse_time(text: Str) -> Seconds? {
-  (hours, some(rest)) = text.cut(':') else return none
-  (minutes, seconds) = rest.cut(':')
-  if hours.size > 2 { return none }
-  hour = Int(try hours.parse_digits(10))
-  Seconds.of(3600 * hour + 60 * (try sixtieths(minutes)) + (try sixtieths(seconds else "00")))
-}
-
-fn sixtieths(digits: Str) -> Int? {
-  number = try digits.parse_digits(10)
-  if digits.size == 2 and number < 60 { Int(number) } else { none }
 }

@@ -122,12 +122,6 @@ test "a count that's left blank isn't taken for 0" {
     == `line 2: column off should be a whole number, 0 or more, not ""`
 }
 
-test "only real times are read" {
-  expect parse_time("47:59:59") == 48 * 3600 - 1 and parse_time("0:00") == 0
-  expect parse_time(each("48:00", "8:60", "8:5", "8", ":30", "-1:00", "8:00:", "8:00:00:00"))
-    is none
-}
-
 test "rows that contradict each other are refused" {
   first = header + "7,2026-03-02,08:00,1,Mill,1,0\n"
   expect complaint(first + "7,2026-03-02,08:00,1,Mill,2,0")
