@@ -11,22 +11,24 @@ import ./trip { Departure, Seconds, Trip, max_people }
 // The rows that have been read so far, from any number of files.
 pub type Survey {
   routes: Map<RouteKey, RouteRows>,
-  // Whether each route's first row had a blank direction. Its other rows have to agree.
-  blank_directions: Map<Text, Bool> = Map(),
+  // A route's rows all have a direction, or none does.
+  directions: AllOrNone<Text> = AllOrNone {},
 }
-  claim every key, _ in @routes { @blank_directions.get(key.route) == key.direction.is_empty() }
+  claim every key, _ in @routes {
+    @directions.is_blank.get(key.route) == key.direction.is_empty()
+  }
 
 // Stops and visits are keyed by their sequence numbers.
 type RouteRows {
   stops: Map<Int, Text> = Map(),
   trips: Map<Departure, TripRows> = Map(),
-  // Whether the first row at each date and time had a blank label. The others have to agree.
-  blank_labels: Map<(time.Date, Seconds), Bool> = Map(),
+  // The rows at one date and time all have a label, or none does.
+  labels: AllOrNone<(time.Date, Seconds)> = AllOrNone {},
 }
   claim every departure, _ in @trips {
-    @blank_labels.get((departure.date, departure.time)) == departure.label.is_empty()
+    @labels.is_blank.get((departure.date, departure.time)) == departure.label.is_empty()
   }
-  claim every leaves, _ in @blank_labels {
+  claim every leaves, _ in @labels.is_blank {
     any departure, _ in @trips { (departure.date, departure.time) == leaves }
   }
   claim every _, trip_rows in @trips {
@@ -38,6 +40,14 @@ type RouteRows {
 
 type TripRows { visits: Map<Int, Visit> = Map(), people: Size = 0 }
 type Visit { on: Size, off: Size }
+
+// An optional column that each group of rows has to fill in throughout, or leave blank throughout.
+type AllOrNone<Group: Key + Copy + Owned> { is_blank: Map<Group, Bool> = Map() }
+
+// A group's first cell is always accepted, and decides for the rest.
+fn AllOrNone.accepts(edit self, group: Group, cell: Str) -> Bool {
+  @is_blank.get_or_insert(group, cell.is_empty()) == cell.is_empty()
+}
 
 spec fn RouteRows.visit(self, departure: Departure, sequence: Int) -> Visit? {
   (try @trips.get(departure)).visits.get(sequence)
@@ -55,17 +65,14 @@ pub fn Survey.new() -> Survey { Survey { routes: Map() } }
 pub fn Survey.add_csv(edit self, text: Str) { counts_csv.each_row(text, row => @add(row)) }
 
 fn Survey.add(edit self, row: Row) {
-  key = row.key
-  edit route_rows = @routes.get_or_insert_by(key, () => {
-    is_blank = key.direction.is_empty()
-    if @blank_directions.get_or_insert(key.route, is_blank) != is_blank {
-      fail Problem.mixed_directions(is_blank)
-    }
+  Row { key, departure, sequence, stop, on, off } = row
+  if edit @routes.get(key) is some(known) { return known.add(departure, sequence, stop, on, off) }
 
-    RouteRows {}
-  })
+  if not @directions.accepts(key.route, key.direction) {
+    fail Problem.mixed_directions(key.direction.is_empty())
+  }
 
-  route_rows.add(row.departure, row.sequence, row.stop, row.on, row.off)
+  @routes.get_or_insert(key, RouteRows {}).add(departure, sequence, stop, on, off)
 }
 
 fn RouteRows.add(edit self, departure: Departure, sequence: Int, stop: Str, on: Int, off: Int) {
@@ -90,17 +97,18 @@ fn RouteRows.add(edit self, departure: Departure, sequence: Int, stop: Str, on: 
   earlier = @stops.get_or_insert(sequence, stop)
   if earlier != stop { fail Problem.renamed_stop(sequence, earlier, stop) }
 
-  edit trip_rows = @trips.get_or_insert_by(departure, () => {
-    is_blank = departure.label.is_empty()
-    if @blank_labels.get_or_insert((departure.date, departure.time), is_blank) != is_blank {
-      fail Problem.mixed_labels(is_blank)
-    }
+  if edit @trips.get(departure) is some(known) { return known.add(sequence, on, off) }
 
-    TripRows {}
-  })
+  if not @labels.accepts((departure.date, departure.time), departure.label) {
+    fail Problem.mixed_labels(departure.label.is_empty())
+  }
 
-  if trip_rows.visits.has(sequence) { fail Problem.counted_twice(sequence) }
-  if on > max_people or off > max_people - on - trip_rows.people { fail Problem.too_many_people }
-  trip_rows.visits[sequence] = Visit { on, off }
-  trip_rows.people += on + off
+  @trips.get_or_insert(departure, TripRows {}).add(sequence, on, off)
+}
+
+fn TripRows.add(edit self, sequence: Int, on: Int, off: Int) {
+  if @visits.has(sequence) { fail Problem.counted_twice(sequence) }
+  if on > max_people or off > max_people - on - @people { fail Problem.too_many_people }
+  @visits[sequence] = Visit { on, off }
+  @people += on + off
 }

@@ -74,7 +74,7 @@ fn build_route(key: RouteKey, rows: RouteRows, trust: Trust) -> Route {
 
   // Trips that leave together agree with the same entry, and so with each other.
   prove every one in trips {
-    rows.blank_labels.get((one.departure.date, one.departure.time))
+    rows.labels.is_blank.get((one.departure.date, one.departure.time))
       == one.departure.label.is_empty()
   }
 
