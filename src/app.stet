@@ -4,12 +4,10 @@ part app/cursor, app/figures, app/jumping
 import ./busy_day
 import ./crowding { Crowding }
 import ./jumps { Place }
+import ./limits { Limits }
 import ./route { Route }
-import ./trip { Allowance, Trip }
+import ./trip { Trip }
 import ./typical { Grouping, Slot, Tally }
-
-pub type CrowdedLoad = Int where it >= 1
-pub data Limits { allowance: Allowance, crowded: CrowdedLoad }
 
 pub table Direction | step: Int {
   forward           | 1

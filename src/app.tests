@@ -2,6 +2,7 @@ import random
 import ./helpers { app_of, counts_of, small_app }
 import ./model
 import ./sample
+import ./trip { Allowance }
 
 fn after(actions: [Action]) -> App {
   var state = small_app()

@@ -1,6 +1,7 @@
 // Small surveys that the tests of the app, its screens and the report share.
-import ./app { App, CrowdedLoad, Limits }
+import ./app { App }
 import ./balance { Trust }
+import ./limits { CrowdedLoad, Limits }
 import ./report
 import ./route { Route }
 import ./survey { Survey }

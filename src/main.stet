@@ -7,8 +7,9 @@ import io
 import screen_io { ScreenIo }
 import terminal
 import extra/term_ui as ui
-import ./app { App, CrowdedLoad, Limits }
+import ./app { App }
 import ./balance { Trust }
+import ./limits { CrowdedLoad, Limits }
 import ./report
 import ./route { Route }
 import ./sample

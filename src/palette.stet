@@ -1,6 +1,6 @@
 // The colors and marks that stand for loads and corrections.
 import extra/tui { Style }
-import ./app { CrowdedLoad }
+import ./limits { CrowdedLoad }
 
 pub const plain = Style {}
 pub const muted = Style { dim: true }

@@ -1,9 +1,10 @@
 // Writes the figures for every leg of every departure as CSV.
 import csv
 import io
-import ./app { App, Limits }
+import ./app { App }
 import ./busy_day
 import ./crowding
+import ./limits { Limits }
 import ./route { Route }
 import ./typical { Slot }
 import ./words
@@ -30,7 +31,7 @@ fn row_for(route: Route, slot: Slot, stop: Size, limits: Limits) -> Row {
   trips = route.trips
   total = typical.tally(trips, slot.trips, stop, limits.allowance)
   busy = busy_day.find_trip(trips, slot.trips, stop, limits.allowance)
-  how_often = crowding.on_leg(trips, slot.trips, stop, limits.allowance, limits.crowded)
+  how_often = crowding.on_leg(trips, slot.trips, stop, limits)
   Row {
     route: route.key.route,
     direction: route.key.direction,

@@ -1,5 +1,6 @@
 import ./balance { Trust }
 import ./helpers { counts_of, report_of, ticket_machine_counts, timetabled_counts }
+import ./limits { CrowdedLoad }
 import ./model
 import ./sample
 import ./trip { Allowance }
@@ -8,7 +9,7 @@ import ./trip { Allowance }
 fn lines_for(
   counts: Str,
   allowance: Allowance = 10,
-  crowded: app.CrowdedLoad = 50,
+  crowded: CrowdedLoad = 50,
   trust: Trust = :neither,
 ) -> List<Text> {
   lines = report_of(counts, Limits { allowance, crowded }, trust).lines().map(line => Text(line))

@@ -1,8 +1,9 @@
 // Compares whole screens with what ./model works out from the file.
 import extra/tui
-import ./app { App, CrowdedLoad }
+import ./app { App }
 import ./balance { Trust }
 import ./helpers { app_of }
+import ./limits { CrowdedLoad }
 import ./model
 import ./palette
 import ./sample

@@ -1,6 +1,7 @@
 // The lines above and below the figures, the help, and the screen as a whole.
 import time
 import ./helpers { app_of, counts_of, small_app, ticket_machine_counts }
+import ./limits { CrowdedLoad }
 import ./sample
 import ./screens { Screen, small_screen, trusted_screen }
 
@@ -83,7 +84,7 @@ test "any keys can be typed on a screen of any size" (choices: List<u8>, columns
 test "any survey can be explored" (
   rows: Map<(Bool, time.Day, Bool, u8), (u16, u16)>,
   choices: List<u8>,
-  crowded: app.CrowdedLoad,
+  crowded: CrowdedLoad,
 ) {
   var text = "route,date,departure,sequence,stop,on,off\n0,2026-03-01,0:00,0,駅,999999999,1\n"
   for (route, day, is_late, stop), (on, off) in rows {

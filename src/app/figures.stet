@@ -92,13 +92,13 @@ pub fn App.cell(self, row: Size, stop: Size) -> Tally? {
 }
 
 pub fn App.crowding_on_leg(self) -> Crowding {
-  claim crowding.is_on_leg(result, @trips_in(@slot()), @stop, @limits.allowance, @limits.crowded)
+  claim crowding.is_on_leg(result, @trips_in(@slot()), @stop, @limits)
 
-  crowding.on_leg(@route().trips, @slot().trips, @stop, @limits.allowance, @limits.crowded)
+  crowding.on_leg(@route().trips, @slot().trips, @stop, @limits)
 }
 
 pub fn App.crowding_anywhere(self) -> Crowding {
-  claim crowding.is_anywhere(result, @trips_in(@slot()), @limits.allowance, @limits.crowded)
+  claim crowding.is_anywhere(result, @trips_in(@slot()), @limits)
 
-  crowding.anywhere(@route().trips, @slot().trips, @limits.allowance, @limits.crowded)
+  crowding.anywhere(@route().trips, @slot().trips, @limits)
 }
