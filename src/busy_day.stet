@@ -38,7 +38,7 @@ pub fn find_trip(trips: [Trip], positions: [Size], stop: Size, allowance: Allowa
   }
 
   var usable = List<Size>(), loads = List<Int>()
-  for done, at in positions {
+  typical.each_usable_load(trips, positions, stop, allowance, (done, load) => {
     invariant every kept in usable { kept < trips.size }
     invariant {
       so_far = typical.usable_on(positions[..done].map(earlier => trips[earlier]), stop, allowance)
@@ -46,11 +46,9 @@ pub fn find_trip(trips: [Trip], positions: [Size], stop: Size, allowance: Allowa
         and loads == so_far.map(one => one.corrected_load(stop))
     }
 
-    if not trips[at].is_usable(allowance) { continue }
-    load = trips[at].load_leaving(stop) else continue
-    usable.push(at)
+    usable.push(positions[done])
     loads.push(load.people)
-  }
+  })
 
   if loads.is_empty() { return none }
   usable[loads.find(load_of(loads)) else panic("it's one of the loads")]

@@ -18,14 +18,12 @@ pub fn on_leg(trips: [Trip], positions: [Size], stop: Size, limits: Limits) -> C
   claim is_on_leg(result, positions.map(at => trips[at]), stop, limits)
 
   var counts = Crowding {}
-  for done, at in positions {
+  typical.each_usable_load(trips, positions, stop, limits.allowance, (done, load) => {
     invariant is_on_leg(counts, positions[..done].map(earlier => trips[earlier]), stop, limits)
 
-    if not trips[at].is_usable(limits.allowance) { continue }
-    load = trips[at].load_leaving(stop) else continue
     counts.usable += 1
     if load.people >= limits.crowded { counts.crowded += 1 }
-  }
+  })
 
   counts
 }

@@ -141,6 +141,21 @@ pub spec fn usable_on(trips: [Trip], stop: Size, allowance: Allowance) -> [Trip]
   trips.filter(one => not one.needs_more_than(allowance) and one.runs_from(stop))
 }
 
+// Visits each usable trip at these positions that runs on the leg from a stop, with its index in
+// `positions` and its load there. It makes no list, since a jump works out every cell of a route.
+pub fn each_usable_load(
+  trips: [Trip],
+  positions: [Size],
+  stop: Size,
+  allowance: Allowance,
+  visit: fn(Int, Load),
+) {
+  for index, at in positions {
+    if not trips[at].is_usable(allowance) { continue }
+    visit(index, trips[at].load_leaving(stop) else continue)
+  }
+}
+
 // `total` adds up each of these trips that's usable and runs on the leg, and no others.
 pub spec fn is_tally_of(total: Tally, trips: [Trip], stop: Size, allowance: Allowance) -> Bool {
   averaged = usable_on(trips, stop, allowance)
@@ -155,15 +170,13 @@ pub fn tally(trips: [Trip], positions: [Size], stop: Size, allowance: Allowance)
   claim is_tally_of(result, positions.map(at => trips[at]), stop, allowance)
 
   var total = Tally {}
-  for done, at in positions {
+  each_usable_load(trips, positions, stop, allowance, (done, load) => {
     invariant is_tally_of(total, positions[..done].map(earlier => trips[earlier]), stop, allowance)
 
-    if not trips[at].is_usable(allowance) { continue }
-    load = trips[at].load_leaving(stop) else continue
     total.trips += 1
     total.people += load.people
     total.shift += load.shift()
-  }
+  })
 
   total
 }
