@@ -7,7 +7,7 @@ import ./jumps { Place }
 import ./limits { Limits }
 import ./route { Route }
 import ./trip { Trip }
-import ./typical { Grouping, Slot, Tally }
+import ./typical { Grouping, Slot, Tally, TripCounts }
 
 pub table Direction | step: Int {
   forward           | 1

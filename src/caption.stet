@@ -3,7 +3,7 @@ import extra/tui { Run }
 import ./app { App }
 import ./crowding { Crowding }
 import ./palette
-import ./typical { Tally }
+import ./typical { Tally, TripCounts }
 import ./words
 
 // Enough for a date, a time and the start of a trip's label.
@@ -58,12 +58,11 @@ pub fn row(state: App, columns: Size) -> List<Run> {
 }
 
 fn slot_in_words(state: App) -> List<Run> {
-  used = state.usable_count(state.slot())
-  excluded = state.slot().trips.size - used
+  TripCounts { usable, excluded } = state.trip_counts(state.slot())
   verb = if state.statistic is :average { "averages" } else { "takes the busy-day load of" }
   [
     Run { text: words.slot(state.slot()).words().list().join(" "), style: palette.strong },
-    Run { text: ": {verb} {used.with_noun("trip", "trips")}, and leaves out {excluded}" },
+    Run { text: ": {verb} {usable.with_noun("trip", "trips")}, and leaves out {excluded}" },
   ]
 }
 

@@ -100,7 +100,7 @@ fn draw_slot_label(edit frame: Frame, y: Int, state: App, row: Size) {
   is_new_day = row == 0 or slots[row - 1].days != slots[row].days
   frame.put(0, y, words.slot(slots[row]), label_style(state, row, is_new_day))
 
-  used = state.usable_count(slots[row])
+  used = state.trip_counts(slots[row]).usable
   share = "{short_figure(used)}/{short_figure(slots[row].trips.size)}"
   put_figure(
     edit frame,

@@ -40,7 +40,7 @@ fn row_for(route: Route, slot: Slot, stop: Size, limits: Limits) -> Row {
     sequence: route.stops[stop].sequence,
     stop: route.stops[stop].name,
     trips: total.trips,
-    excluded: slot.trips.count(at => not trips[at].is_usable(limits.allowance)),
+    excluded: typical.count_trips(trips, slot.trips, limits.allowance).excluded,
     average: if total.trips > 0 { total.load() } else { none },
     corrected_percent: if total.trips > 0 { total.percent_corrected() } else { none },
     busy_day: if busy is some(at) { trips[at].load_leaving(stop)?.people } else { none },
@@ -55,10 +55,11 @@ pub proof fn agrees_with_screen(state: App) {
   claim if row_for(state.route(), state.slot(), state.stop, state.limits) returns row
       and state.cell(state.row(), state.stop) returns cell
       and state.crowding_on_leg() returns how_often
-      and state.usable_count(state.slot()) returns used {
+      and state.trip_counts(state.slot()) returns counts {
     row.trips == how_often.usable
       and row.crowded_trips == how_often.crowded
-      and row.excluded == state.slot().trips.size - used
+      and row.excluded == counts.excluded
+      and row.excluded == state.slot().trips.size - counts.usable
       and match state.statistic {
         :average =>
           row.average == cell?.load() and row.corrected_percent == cell?.percent_corrected()

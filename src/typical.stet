@@ -136,6 +136,18 @@ pub fn slots_of(trips: [Trip], grouping: Grouping) -> List<Slot> {
   slots
 }
 
+// How many of a slot's trips are usable and how many are excluded, wherever they run.
+pub data TripCounts { usable: Size, excluded: Size }
+
+pub fn count_trips(trips: [Trip], positions: [Size], allowance: Allowance) -> TripCounts {
+  require positions.all(at => at < trips.size)
+  claim result.excluded == positions.count(at => trips[at].needs_more_than(allowance))
+  claim result.usable + result.excluded == positions.size
+
+  excluded = positions.count(at => not trips[at].is_usable(allowance))
+  TripCounts { usable: positions.size - excluded, excluded }
+}
+
 // The trips that are usable and run on this leg.
 pub spec fn usable_on(trips: [Trip], stop: Size, allowance: Allowance) -> [Trip] {
   trips.filter(one => not one.needs_more_than(allowance) and one.runs_from(stop))

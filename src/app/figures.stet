@@ -14,8 +14,8 @@ pub fn App.is_excluded(self, row: Size) -> Bool {
   @zoom is not :slots and not @route().trips[row].is_usable(@limits.allowance)
 }
 
-pub fn App.usable_count(self, slot: Slot) -> Size {
-  slot.trips.count(at => @route().trips[at].is_usable(@limits.allowance))
+pub fn App.trip_counts(self, slot: Slot) -> TripCounts {
+  typical.count_trips(@route().trips, slot.trips, @limits.allowance)
 }
 
 // The trip whose load a slot's cell shows. It's none for an average or an empty cell.
