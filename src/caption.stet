@@ -2,23 +2,10 @@
 import extra/tui { Run }
 import ./app { App }
 import ./crowding { Crowding }
+import ./drawing
 import ./palette
 import ./typical { Tally, TripCounts }
 import ./words
-
-// Enough for a date, a time and the start of a trip's label.
-pub const min_name_width = 25
-
-// A long name is shortened, so that it can't push the figures after it off the screen.
-pub fn named_line(
-  name: Str,
-  figures: [Run],
-  columns: Size,
-  min_width: Size = min_name_width,
-) -> List<Run> {
-  room = max(columns - tui.row_width(figures), min_width)
-  [Run { text: tui.truncate(name, room), style: palette.strong }] + figures
-}
 
 // The figures come first, so that long stop names can't push them off the screen.
 pub fn leg(state: App) -> List<Run> {
@@ -61,7 +48,7 @@ fn slot_in_words(state: App) -> List<Run> {
   TripCounts { usable, excluded } = state.trip_counts(state.slot())
   verb = if state.statistic is :average { "averages" } else { "takes the busy-day load of" }
   [
-    Run { text: words.slot(state.slot()).words().list().join(" "), style: palette.strong },
+    Run { text: words.slot(state.slot()), style: palette.strong },
     Run { text: ": {verb} {usable.with_noun("trip", "trips")}, and leaves out {excluded}" },
   ]
 }
@@ -96,5 +83,5 @@ fn trip_in_words(state: App, columns: Size) -> List<Run> {
     Run { text: "consistent, and left alone" }
   }
 
-  named_line(name.trim(), [Run { text: ": ", style: palette.strong }, verdict], columns)
+  drawing.named_line(name.trim(), [Run { text: ": ", style: palette.strong }, verdict], columns)
 }

@@ -21,6 +21,10 @@ test "the caption says what the selected load rests on" {
   ]
 }
 
+test "the caption names a slot without the padding that it has in the landscape" {
+  expect small_screen().after("G-").lines()[12] == "Sat 09:00: averages 0 trips, and leaves out 1"
+}
+
 test "corrections that cancel within a trip leave its load as counted" {
   text = counts_of(["Depot", "Mill"], [("7,2026-03-02,07:10", "11/1 0/10")])
   expect Screen.new(app_of(text)).lines()[20..22] == [

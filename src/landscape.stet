@@ -1,11 +1,9 @@
 // Draws the grid of loads, with a column for each leg and a row for each trip or slot.
 import extra/tui { Frame }
 import ./app { App }
+import ./drawing { Window, heading_rows, put_figure, window }
 import ./palette { Band }
 import ./words
-
-// Stop names are wider than cells, so they take turns on this many rows.
-pub const heading_rows = 3
 
 const label_width = 23
 const cell_width = 4
@@ -29,24 +27,6 @@ pub fn draw(edit frame: Frame, state: App) {
       put_figure(edit frame, column_of(stop, stops), y, run.text, run.style)
     }
   }
-}
-
-// A figure that's cut off by the screen's edge has to say so, or 57 would read as 5.
-pub fn put_figure(edit frame: Frame, x: Int, y: Int, figure: Str, style: tui.Style) {
-  frame.put(x, y, tui.truncate(figure, max(frame.columns - x, 0)), style)
-}
-
-pub data Window { first: Size, end: Size }
-
-// The items that fit in the room, with the selected one as near the middle as it can be.
-pub fn window(selected: Size, count: Size, room: Int) -> Window {
-  require selected < count
-  claim result.first <= selected < result.end <= count
-  claim result.end - result.first == min(count, max(room, 1))
-
-  size = room.clamp(1, count)
-  first = (selected - size / 2).clamp(0, count - size)
-  Window { first, end: first + size }
 }
 
 fn bands_for(state: App) -> List<Band> {
@@ -98,7 +78,7 @@ fn draw_trip_label(edit frame: Frame, y: Int, state: App, row: Size) {
 fn draw_slot_label(edit frame: Frame, y: Int, state: App, row: Size) {
   slots = state.slots()
   is_new_day = row == 0 or slots[row - 1].days != slots[row].days
-  frame.put(0, y, words.slot(slots[row]), label_style(state, row, is_new_day))
+  frame.put(0, y, words.padded_slot(slots[row]), label_style(state, row, is_new_day))
 
   used = state.trip_counts(slots[row]).usable
   share = "{short_figure(used)}/{short_figure(slots[row].trips.size)}"

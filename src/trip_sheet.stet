@@ -1,7 +1,7 @@
 // Draws one trip's raw and corrected figures side by side, with a bar for each load.
 import extra/tui { Frame, Style }
 import ./app { App }
-import ./landscape
+import ./drawing
 import ./palette { Band }
 import ./trip { Load, Trip }
 import ./words
@@ -24,10 +24,10 @@ pub fn draw(edit frame: Frame, state: App) {
   }
 
   draw_heading(edit frame, shown, layout)
-  room = frame.rows - landscape.heading_rows
-  stops = landscape.window(state.stop, state.route().stops.size, room)
+  room = frame.rows - drawing.heading_rows
+  stops = drawing.window(state.stop, state.route().stops.size, room)
   for stop in stops.first..stops.end {
-    draw_stop(edit frame, landscape.heading_rows + stop - stops.first, state, stop, layout)
+    draw_stop(edit frame, drawing.heading_rows + stop - stops.first, state, stop, layout)
   }
 }
 
@@ -45,12 +45,12 @@ fn draw_heading(edit frame: Frame, shown: Trip, layout: Layout) {
   frame.put(0, 2, "Whole trip".pad_end(name_width), palette.strong)
   for side, counts in [shown.raw, shown.corrected] {
     x = name_width + side * (group_width + gap.size)
-    frame.put(x, 1, "", palette.muted)
+    drawing.move_to(edit frame, x, 1)
     for title in ["on", "off", "load"] {
       frame.append(title.pad_start(layout.figure_width), palette.muted)
     }
 
-    frame.put(x, 2, "", palette.strong)
+    drawing.move_to(edit frame, x, 2)
     for total in [counts.ons.sum(), counts.offs.sum()] {
       add_figure(edit frame, total, layout, palette.strong)
     }
@@ -66,7 +66,7 @@ fn draw_stop(edit frame: Frame, y: Int, state: App, stop: Size, layout: Layout) 
     shown.stops.find(stop) else return frame.put(name_width, y, "   not served", palette.muted)
 
   (on, off, load) = (shown.raw.ons[visit], shown.raw.offs[visit], shown.loads[visit])
-  frame.put(name_width, y, "", palette.plain)
+  drawing.move_to(edit frame, name_width, y)
   add_figure(edit frame, on, layout, palette.plain)
   add_figure(edit frame, off, layout, palette.plain)
   add_figure(
@@ -103,7 +103,7 @@ fn draw_stop(edit frame: Frame, y: Int, state: App, stop: Size, layout: Layout) 
 
 fn add_figure(edit frame: Frame, figure: Int, layout: Layout, style: Style) {
   (x, y) = frame.write_position()
-  landscape.put_figure(edit frame, x, y, "{figure}".pad_start(layout.figure_width), style)
+  drawing.put_figure(edit frame, x, y, "{figure}".pad_start(layout.figure_width), style)
 }
 
 // Solid for the people that the raw counts vouch for, and then shaded for those who were added, or

@@ -3,6 +3,7 @@ import extra/term_ui as ui
 import extra/tui { Run }
 import ./app { App }
 import ./caption
+import ./drawing
 import ./keys
 import ./landscape
 import ./palette
@@ -24,7 +25,7 @@ fn main_screen(edit app: App, columns: Size) {
       }
     })
 
-    handle_keys(edit app, page: max(rows - landscape.heading_rows, 1))
+    handle_keys(edit app, page: max(rows - drawing.heading_rows, 1))
   })
 
   ui.styled_text(caption.leg(app), wraps: false)
@@ -77,7 +78,7 @@ fn title(app: App, columns: Size) {
   ]
 
   // The mark takes its room from a long name, and not from the figures.
-  min_width = caption.min_name_width - mark.size
-  line = caption.named_line("Route {app.route().name()}", figures, columns, min_width)
+  min_width = drawing.min_name_width - mark.size
+  line = drawing.named_line("Route {app.route().name()}", figures, columns, min_width)
   ui.styled_text(line, wraps: false)
 }

@@ -1,4 +1,4 @@
-// How dates and times are written on the screen.
+// How dates and times are written, on the screen and in the report.
 import time
 import ./trip { Departure }
 import ./typical { Slot }
@@ -16,8 +16,11 @@ pub fn departure(when: Departure) -> Text {
 // Such as "2026-03-02 07:10".
 pub fn date_and_time(when: Departure) -> Text { "{when.date} {clock(when.time)}" }
 
-// Such as "Mon-Fri 07:00", which always has the same width.
-pub fn slot(shown: Slot) -> Text { "{shown.days.title.pad_end(7)} {clock(shown.start)}" }
+// Such as "Sat 07:00".
+pub fn slot(shown: Slot) -> Text { "{shown.days.title} {clock(shown.start)}" }
+
+// Such as "Sat     07:00", which always has the same width.
+pub fn padded_slot(shown: Slot) -> Text { "{shown.days.title.pad_end(7)} {clock(shown.start)}" }
 
 pub fn clock(seconds: Int) -> Text {
   "{(seconds / 3600).zero_pad(2)}:{(seconds / 60 % 60).zero_pad(2)}"
