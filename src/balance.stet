@@ -1,8 +1,8 @@
 // Reconciles one trip's counts with the smallest proportional correction.
 //
 // Scaling all the ons and all the offs to one total makes everyone get off, but may leave a
-// negative load along the way. So the trip is cut into runs, at the points where that would happen,
-// and each run is scaled by itself. The bus is empty between one run and the next.
+// negative load along the way. So the trip is cut into parts, at the points where that would
+// happen, and each part is scaled by itself. The bus is empty between one part and the next.
 part proofs/balance
 
 // How many people got on and off at each of a trip's stops, in order.
@@ -76,12 +76,12 @@ pub spec fn needs_cut(ons: [Size], offs: [Size], from: Int, cut: Int, to: Int) -
     and offs[from..cut].sum() * ons[from..to].sum() > ons[from..cut].sum() * offs[from..to].sum()
 }
 
-// The points between a trip's runs, including its start and its end.
+// The points between a trip's parts, including its start and its end.
 pub spec data Cuts { at: List<Int> }
 
-// Each run is scaled by itself. Every cut is needed: without it there'd be a negative load there,
-// whether the whole trip were scaled as one, or just the two runs beside it.
-pub spec fn is_scaled_in_runs(
+// Each part is scaled by itself. Every cut is needed: without it there'd be a negative load there,
+// whether the whole trip were scaled as one, or just the two parts beside it.
+pub spec fn is_scaled_in_parts(
   ons: [Size],
   offs: [Size],
   new_ons: [Size],
@@ -92,8 +92,8 @@ pub spec fn is_scaled_in_runs(
   ons.size == offs.size >= new_ons.size == new_offs.size
     and cuts.first() == 0
     and cuts.last() == new_ons.size
-    and (every run in 1..cuts.size {
-      (from, to) = (cuts[run - 1], cuts[run])
+    and (every part in 1..cuts.size {
+      (from, to) = (cuts[part - 1], cuts[part])
       0 <= from < to <= new_ons.size
         and is_one_scaling(
           ons[from..to],
@@ -112,7 +112,7 @@ pub spec fn is_scaled_in_runs(
 // A cut falls between a stop's offs and its ons, so the ons are set back by one stop here.
 pub spec fn is_proportional(counted: Counts, corrected: Counts, trust: Trust) -> Bool {
   any cuts: Cuts {
-    is_scaled_in_runs(
+    is_scaled_in_parts(
       [0] + counted.ons,
       counted.offs + [0],
       [0] + corrected.ons,
@@ -149,7 +149,7 @@ pub fn balance(counted: Counts, trust: Trust) -> Counts {
   }
 
   // People get off before others get on. Pairing each stop's offs with the ons of the stop before
-  // it lets a run end between the two.
+  // it lets a part end between the two.
   pairs = Counts { ons: [0] + counted.ons, offs: counted.offs + [0] }
   balanced = balance_pairs(pairs, trust)
   corrected = Counts { ons: balanced.ons[1..], offs: balanced.offs[..counted.offs.size] }
@@ -215,59 +215,59 @@ fn balance_pairs(pairs: Counts, trust: Trust) -> Counts {
   }
 
   claim any cuts: Cuts {
-    is_scaled_in_runs(pairs.ons, pairs.offs, result.ons, result.offs, cuts.at, trust)
+    is_scaled_in_parts(pairs.ons, pairs.offs, result.ons, result.offs, cuts.at, trust)
   }
 
   var ons = List<Size>(), offs = List<Size>()
   spec var cuts = Cuts { at: [0] }
 
-  // The runs before this point have too many offs, and those after it have too many ons.
+  // The parts before this point have too many offs, and those after it have too many ons.
   spec var turn = 0
   while ons.size < pairs.ons.size {
     invariant 0 <= turn <= ons.size <= pairs.ons.size and offs.size == ons.size
     invariant distance(pairs.ons[..ons.size], ons) + distance(pairs.offs[..ons.size], offs)
       == unavoidable(pairs.ons[..ons.size], pairs.offs[..ons.size], turn)
 
-    // Once a run has had too many ons, no later one can have too many offs.
+    // Once a part has had too many ons, no later one can have too many offs.
     invariant turn == ons.size or is_never_overdrawn(pairs.ons[ons.size..], pairs.offs[ons.size..])
-    invariant is_scaled_in_runs(pairs.ons, pairs.offs, ons, offs, cuts.at, trust)
+    invariant is_scaled_in_parts(pairs.ons, pairs.offs, ons, offs, cuts.at, trust)
     invariant if trust is :ons { keeps_paired_ons(pairs.ons, pairs.offs, ons) }
 
-    // Each run ends at the last point with the highest ratio, so the cut after it is needed
-    // wherever the next run ends.
+    // Each part ends at the last point with the highest ratio, so the cut after it is needed
+    // wherever the next part ends.
     invariant last_cut_is_needed(pairs.ons, pairs.offs, cuts.at)
 
     start = ons.size
-    end = start + first_run_size(pairs.ons[start..], pairs.offs[start..])
-    run = balance_run(pairs.ons[start..end], pairs.offs[start..end], trust)
-    proof join_balanced(ons, offs, run.ons, run.offs)
-    proof distance_joins(pairs.ons[..start], pairs.ons[start..end], ons, run.ons)
-    proof distance_joins(pairs.offs[..start], pairs.offs[start..end], offs, run.offs)
+    end = start + first_part_size(pairs.ons[start..], pairs.offs[start..])
+    part = balance_part(pairs.ons[start..end], pairs.offs[start..end], trust)
+    proof join_balanced(ons, offs, part.ons, part.offs)
+    proof distance_joins(pairs.ons[..start], pairs.ons[start..end], ons, part.ons)
+    proof distance_joins(pairs.offs[..start], pairs.offs[start..end], offs, part.offs)
     prove pairs.ons[..start] + pairs.ons[start..end] == pairs.ons[..end]
     prove pairs.offs[..start] + pairs.offs[start..end] == pairs.offs[..end]
     spec has_extra_offs = pairs.offs[start..end].sum() > pairs.ons[start..end].sum()
     prove if has_extra_offs { turn == start }
     spec turn = if has_extra_offs { end } else { turn }
     proof next_cut_is_needed(pairs.ons, pairs.offs, cuts.at, end)
-    proof add_run(pairs.ons, pairs.offs, ons, offs, run.ons, run.offs, cuts.at, trust)
-    prove if trust is :ons { keeps_paired_ons(pairs.ons, pairs.offs, ons + run.ons) } by {
-      add_trusted_ons(pairs.ons, pairs.offs, ons, run.ons)
+    proof add_part(pairs.ons, pairs.offs, ons, offs, part.ons, part.offs, cuts.at, trust)
+    prove if trust is :ons { keeps_paired_ons(pairs.ons, pairs.offs, ons + part.ons) } by {
+      add_trusted_ons(pairs.ons, pairs.offs, ons, part.ons)
     }
 
     spec cuts = Cuts { at: cuts.at + [end] }
-    ons.append(run.ons)
-    offs.append(run.offs)
+    ons.append(part.ons)
+    offs.append(part.offs)
   }
 
   Counts { ons, offs }
 }
 
-// The first run ends where the ratio of offs to ons so far is highest. No earlier point has a
-// higher one, so once the run is scaled to a ratio of 1, the offs never get ahead of the ons.
-fn first_run_size(ons: [Size], offs: [Size]) -> Size {
+// The first part ends where the ratio of offs to ons so far is highest. No earlier point has a
+// higher one, so once the part is scaled to a ratio of 1, the offs never get ahead of the ons.
+fn first_part_size(ons: [Size], offs: [Size]) -> Size {
   require ons.size == offs.size > 0
   claim 0 < result <= ons.size
-  claim is_run(ons[..result], offs[..result])
+  claim is_part(ons[..result], offs[..result])
   claim if offs[..result].sum() <= ons[..result].sum() {
     is_never_overdrawn(ons[result..], offs[result..])
   }
@@ -275,29 +275,29 @@ fn first_run_size(ons: [Size], offs: [Size]) -> Size {
   claim ratios_fall_after(ons, offs, result, ons.size)
   claim offs[..result].sum() > 0 or result == ons.size
 
-  var size: Size = 0, run_on: Size = 0, run_off: Size = 0, on: Size = 0, off: Size = 0
+  var size: Size = 0, part_on: Size = 0, part_off: Size = 0, on: Size = 0, off: Size = 0
   for at in 0..ons.size {
     invariant size <= at and (at == 0 or size > 0)
     invariant on == ons[..at].sum() and off == offs[..at].sum()
-    invariant run_on == ons[..size].sum() and run_off == offs[..size].sum()
-    invariant run_on + run_off > 0 or on + off == 0
+    invariant part_on == ons[..size].sum() and part_off == offs[..size].sum()
+    invariant part_on + part_off > 0 or on + off == 0
 
-    // The run so far has the highest ratio yet.
-    invariant ratios_are_within(ons, offs, at, run_on, run_off)
+    // The part so far has the highest ratio yet.
+    invariant ratios_are_within(ons, offs, at, part_on, part_off)
     invariant ratios_fall_after(ons, offs, size, at)
 
     on += ons[at]
     off += offs[at]
-    if off * run_on >= on * run_off { (size, run_on, run_off) = (at + 1, on, off) }
+    if off * part_on >= on * part_off { (size, part_on, part_off) = (at + 1, on, off) }
   }
 
-  proof rest_after_run(ons, offs, size)
+  proof rest_after_part(ons, offs, size)
   size
 }
 
-fn balance_run(ons: [Size], offs: [Size], trust: Trust) -> Counts {
+fn balance_part(ons: [Size], offs: [Size], trust: Trust) -> Counts {
   require ons.size == offs.size
-  proved require is_run(ons, offs)
+  proved require is_part(ons, offs)
   claim result.ons.size == ons.size
   claim is_balanced(result.ons, result.offs)
   claim keeps_zeros(ons, result.ons) and keeps_zeros(offs, result.offs)
@@ -306,15 +306,15 @@ fn balance_run(ons: [Size], offs: [Size], trust: Trust) -> Counts {
   claim if trust is :ons and offs.sum() > 0 { result.ons == ons }
 
   total = agreed_total(ons.sum(), offs.sum(), trust)
-  run = Counts { ons: scale(ons, total), offs: scale(offs, total) }
-  prove every end in 0..=ons.size { run.offs[..end].sum() <= run.ons[..end].sum() } by {
+  part = Counts { ons: scale(ons, total), offs: scale(offs, total) }
+  prove every end in 0..=ons.size { part.offs[..end].sum() <= part.ons[..end].sum() } by {
     portion_keeps_order(offs[..end].sum(), offs.sum(), ons[..end].sum(), ons.sum(), total)
   }
 
-  run
+  part
 }
 
-// The total that a run's ons and offs are scaled to. It's 0 if either of them is, even if the ons
+// The total that a part's ons and offs are scaled to. It's 0 if either of them is, even if the ons
 // are trusted, since there's then nothing to scale up.
 fn agreed_total(on: Size, off: Size, trust: Trust) -> Size {
   claim min(on, off) <= result <= max(on, off)
@@ -371,9 +371,9 @@ fn scale(counts: [Size], target: Size) -> List<Size> {
   scaled
 }
 
-// `part / whole` of the target, to the nearest person.
-fn share(part: Size, whole: Size, target: Size) -> Size {
-  claim result == portion(part, whole, target)
+// `numerator / denominator` of the target, to the nearest person.
+fn share(numerator: Size, denominator: Size, target: Size) -> Size {
+  claim result == portion(numerator, denominator, target)
 
-  if whole == 0 { 0 } else { (2 * part * target + whole) / (2 * whole) }
+  if denominator == 0 { 0 } else { (2 * numerator * target + denominator) / (2 * denominator) }
 }

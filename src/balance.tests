@@ -153,48 +153,48 @@ fn goes_negative_between(before: [Door], after: [Door]) -> Bool {
 
 // Works the other way from `balance`. It cuts after every door movement, and then removes cuts
 // until each one that's left is needed.
-fn runs_by_joining(trip: Counts, corrected: Counts) -> List<List<Door>> {
-  var runs = List<List<Door>>()
+fn parts_by_joining(trip: Counts, corrected: Counts) -> List<List<Door>> {
+  var parts = List<List<Door>>()
   for stop in 0..trip.ons.size {
-    runs.push([Door { is_on: false, counted: trip.offs[stop], corrected: corrected.offs[stop] }])
-    runs.push([Door { is_on: true, counted: trip.ons[stop], corrected: corrected.ons[stop] }])
+    parts.push([Door { is_on: false, counted: trip.offs[stop], corrected: corrected.offs[stop] }])
+    parts.push([Door { is_on: true, counted: trip.ons[stop], corrected: corrected.ons[stop] }])
   }
 
   var cut = 1
-  while cut < runs.size {
-    if goes_negative_between(runs[cut - 1], runs[cut]) {
+  while cut < parts.size {
+    if goes_negative_between(parts[cut - 1], parts[cut]) {
       cut += 1
     } else {
-      after = runs.remove(cut)
-      runs[cut - 1].append(after)
+      after = parts.remove(cut)
+      parts[cut - 1].append(after)
       cut = 1
     }
   }
 
-  runs
+  parts
 }
 
 fn expect_proportional(trip: Counts) {
-  for run in runs_by_joining(trip, balance(trip, :neither)) {
-    (on, off) = (F64(counted_in(run, true)), F64(counted_in(run, false)))
-    total = run.filter(door => door.is_on).sum(door => door.corrected)
-    expect run.sum(door => door.corrected) == 2 * total
+  for part in parts_by_joining(trip, balance(trip, :neither)) {
+    (on, off) = (F64(counted_in(part, true)), F64(counted_in(part, false)))
+    total = part.filter(door => door.is_on).sum(door => door.corrected)
+    expect part.sum(door => door.corrected) == 2 * total
 
     // The same percentage takes both totals to where they meet.
     change = (off - on) / max(on + off, 1.0)
     expect (F64(total) - on * (1.0 + change)).abs() < 0.501
     expect (F64(total) - off * (1.0 - change)).abs() < 0.501
-    for door in run {
-      whole = max(counted_in(run, door.is_on), 1)
+    for door in part {
+      whole = max(counted_in(part, door.is_on), 1)
       expect (door.corrected * whole - door.counted * total).abs() < whole
     }
   }
 
-  // With the ons trusted, the runs are the same, and each one's offs meet its ons.
-  for run in runs_by_joining(trip, balance(trip, :ons)) {
-    (on, off) = (counted_in(run, true), counted_in(run, false))
-    expect run.sum(door => if door.is_on { door.corrected } else { -door.corrected }) == 0
-    for door in run {
+  // With the ons trusted, the parts are the same, and each one's offs meet its ons.
+  for part in parts_by_joining(trip, balance(trip, :ons)) {
+    (on, off) = (counted_in(part, true), counted_in(part, false))
+    expect part.sum(door => if door.is_on { door.corrected } else { -door.corrected }) == 0
+    for door in part {
       if off == 0 {
         expect door.corrected == 0
       } else if door.is_on {

@@ -43,7 +43,7 @@ pub fn routes_in(text: Str, trust: Trust = :neither) -> List<Route> {
   var routes = Map<Text, Map<(Text, Int, Text), List<Visit>>>()
   for line in text.lines()[1..] {
     cells = line.split(',').list()
-    clock = cells[3].split(':').map(part => number(part))
+    clock = cells[3].split(':').map(digits => number(digits))
     seconds = 3600 * clock[0] + 60 * clock[1] + (clock.get(2) else 0)
     edit trips = routes.get_or_insert("{cells[0]} {cells[1]}", Map())
     trips.get_or_insert((Text(cells[2]), seconds, Text(cells.get(8) else "")), [])
@@ -74,10 +74,10 @@ fn corrected(take visits: List<Visit>, trust: Trust) -> List<Visit> {
   visits
 }
 
-// The lowest whole percentage of `whole` that covers `part`, or 100 if none does.
-fn percent(part: Int, whole: Int) -> Int {
+// The lowest whole percentage of `whole` that covers `people`, or 100 if none does.
+fn percent(people: Int, whole: Int) -> Int {
   for share in 0..100 {
-    if share * whole >= 100 * part { return share }
+    if share * whole >= 100 * people { return share }
   }
 
   100

@@ -20,7 +20,7 @@ test "rows in any order become trips in order of departure, with their stops in 
     """
   [only] = routes_in([header + rows]) else panic("there's one route")
   expect only.stops.map(stop => stop.name) == ["Depot", "Mill", "Quay"]
-  expect only.trips.map(run => (run.departure.date.day, run.departure.time / 60))
+  expect only.trips.map(trip => (trip.departure.date.day, trip.departure.time / 60))
     == [(2, 25 * 60 + 10), (3, 6 * 60)]
   expect only.trips[0].stops == [0, 2] and only.trips[1].stops == [0, 1]
   expect only.trips[0].raw == Counts { ons: [3, 0], offs: [0, 2] }
@@ -67,7 +67,7 @@ test "two rows share a route exactly when their routes and their directions matc
     }
   }
 
-  expect routes_in([text]).map(one => one.trips.map(run => run.departure.label))
+  expect routes_in([text]).map(one => one.trips.map(trip => trip.departure.label))
     == expected.values()
 }
 
@@ -103,7 +103,7 @@ test "no kind of space around a heading or a cell changes what's read" {
   routes = routes_in([cells.map(row => row.join(",")).join("\n")])
   expect routes.map(one => one.name()) == ["7 out"]
   expect routes[0].stops.map(stop => stop.name) == ["Depot", "Mill"]
-  expect routes[0].trips.map(run => run.raw) == [Counts { ons: [2, 0], offs: [0, 2] }]
+  expect routes[0].trips.map(trip => trip.raw) == [Counts { ons: [2, 0], offs: [0, 2] }]
 }
 
 test "a bad cell is refused, with its line" {
@@ -213,14 +213,14 @@ test "every row ends up in its trip, unchanged" (rows: Map<(Bool, u8, u8), (u16,
 
   var found = Map<(Bool, u8, u8), (u16, u16)>()
   for one in routes_in([text]) {
-    for run in one.trips {
-      (date, at) = (run.departure.date, run.departure.time)
+    for trip in one.trips {
+      (date, at) = (trip.departure.date, trip.departure.time)
       day = u8(
         (one.name().to_int() else panic("it's 0 or 1")) + 2 * (date.day - 1) + 16 * (at / 3600)
       )
-      for visit, stop in run.stops {
+      for visit, stop in trip.stops {
         key = (at % 3600 == 1800, day, u8(one.stops[stop].sequence))
-        found[key] = (u16(run.raw.ons[visit]), u16(run.raw.offs[visit]))
+        found[key] = (u16(trip.raw.ons[visit]), u16(trip.raw.offs[visit]))
       }
     }
   }
@@ -296,7 +296,7 @@ fn expect_first_disagreement(files: [DrawnFile]) {
   }
 
   trips = survey.into_routes(:neither).flat_map(one => one.trips)
-  expect trips.sum(run => run.stops.size) == earlier.size
+  expect trips.sum(trip => trip.stops.size) == earlier.size
 }
 
 test "files load, up to the first row that disagrees with an earlier one over a blank" (

@@ -1,4 +1,4 @@
-// One run of one bus: what was counted, what that's corrected to, and the load along the way.
+// One trip of one bus: what was counted, what that's corrected to, and the load along the way.
 import time
 import ./balance { Counts, Trust }
 

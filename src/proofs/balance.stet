@@ -16,7 +16,7 @@ spec fn ratios_are_within(ons: [Size], offs: [Size], limit: Int, on: Int, off: I
     and every end in 0..=limit { offs[..end].sum() * on <= ons[..end].sum() * off }
 }
 
-spec fn is_run(ons: [Size], offs: [Size]) -> Bool {
+spec fn is_part(ons: [Size], offs: [Size]) -> Bool {
   ratios_are_within(ons, offs, ons.size, ons.sum(), offs.sum())
 }
 
@@ -27,7 +27,7 @@ spec fn ratios_fall_after(ons: [Size], offs: [Size], size: Int, limit: Int) -> B
   }
 }
 
-// The last cut so far is needed, wherever the next run ends.
+// The last cut so far is needed, wherever the next part ends.
 spec fn last_cut_is_needed(ons: [Size], offs: [Size], cuts: [Int]) -> Bool {
   cuts.size < 2 or every to in cuts[cuts.size - 1] + 1..=ons.size {
     needs_cut(ons, offs, 0, cuts[cuts.size - 1], to)
@@ -48,18 +48,19 @@ spec fn keeps_paired_ons(ons: [Size], offs: [Size], new_ons: [Size]) -> Bool {
   }
 }
 
-spec fn portion(part: Int, whole: Int, target: Int) -> Int {
-  if whole <= 0 { 0 } else { (2 * part * target + whole) / (2 * whole) }
+spec fn portion(numerator: Int, denominator: Int, target: Int) -> Int {
+  if denominator <= 0 { 0 } else { (2 * numerator * target + denominator) / (2 * denominator) }
 }
 
 // Rounding
 
-proof fn portion_steps(part: Int, step: Int, whole: Int, target: Int) {
-  require part >= 0 and step >= 0 and target >= 0 and part + step <= whole
+proof fn portion_steps(numerator: Int, step: Int, denominator: Int, target: Int) {
+  require numerator >= 0 and step >= 0 and target >= 0 and numerator + step <= denominator
 
-  spec gain = portion(part + step, whole, target) - portion(part, whole, target)
-  claim if target >= whole { gain >= step } else { 0 <= gain <= step }
-  claim step == 0 or (gain * whole - step * target).abs() < whole
+  spec gain =
+    portion(numerator + step, denominator, target) - portion(numerator, denominator, target)
+  claim if target >= denominator { gain >= step } else { 0 <= gain <= step }
+  claim step == 0 or (gain * denominator - step * target).abs() < denominator
 }
 
 proof fn portion_keeps_order(a: Int, a_whole: Int, b: Int, b_whole: Int, target: Int) {
@@ -74,15 +75,15 @@ proof fn portion_keeps_order(a: Int, a_whole: Int, b: Int, b_whole: Int, target:
   }
 }
 
-// Runs
+// Parts
 
-proof fn rest_of_ratio(run_on: Int, run_off: Int, on: Int, off: Int) {
-  require 0 <= run_off <= run_on and run_on > 0 and on >= 0 and off >= 0
-  require (run_off + off) * run_on <= (run_on + on) * run_off
+proof fn rest_of_ratio(part_on: Int, part_off: Int, on: Int, off: Int) {
+  require 0 <= part_off <= part_on and part_on > 0 and on >= 0 and off >= 0
+  require (part_off + off) * part_on <= (part_on + on) * part_off
   claim off <= on
 }
 
-proof fn rest_after_run(ons: [Size], offs: [Size], size: Int) {
+proof fn rest_after_part(ons: [Size], offs: [Size], size: Int) {
   require 0 <= size <= ons.size == offs.size
   require ratios_are_within(ons, offs, ons.size, ons[..size].sum(), offs[..size].sum())
   require ons[..size].sum() + offs[..size].sum() > 0 or ons.sum() + offs.sum() == 0
@@ -152,43 +153,43 @@ proof fn next_cut_is_needed(ons: [Size], offs: [Size], cuts: [Int], end: Int) {
   }
 }
 
-proof fn add_run(
+proof fn add_part(
   ons: [Size],
   offs: [Size],
   new_ons: [Size],
   new_offs: [Size],
-  run_ons: [Size],
-  run_offs: [Size],
+  part_ons: [Size],
+  part_offs: [Size],
   cuts: [Int],
   trust: Trust,
 ) {
   spec start = new_ons.size
-  spec end = start + run_ons.size
+  spec end = start + part_ons.size
 
-  require start < end <= ons.size and run_ons.size == run_offs.size
-  require is_scaled_in_runs(ons, offs, new_ons, new_offs, cuts, trust)
+  require start < end <= ons.size and part_ons.size == part_offs.size
+  require is_scaled_in_parts(ons, offs, new_ons, new_offs, cuts, trust)
   require last_cut_is_needed(ons, offs, cuts)
-  require is_one_scaling(ons[start..end], offs[start..end], run_ons, run_offs, trust)
+  require is_one_scaling(ons[start..end], offs[start..end], part_ons, part_offs, trust)
 
-  claim is_scaled_in_runs(ons, offs, new_ons + run_ons, new_offs + run_offs, cuts + [end], trust)
+  claim is_scaled_in_parts(ons, offs, new_ons + part_ons, new_offs + part_offs, cuts + [end], trust)
 }
 
-// Only the last run can have no offs, so no offs come after the ons that it loses.
-proof fn add_trusted_ons(ons: [Size], offs: [Size], new_ons: [Size], run_ons: [Size]) {
+// Only the last part can have no offs, so no offs come after the ons that it loses.
+proof fn add_trusted_ons(ons: [Size], offs: [Size], new_ons: [Size], part_ons: [Size]) {
   spec start = new_ons.size
-  spec end = start + run_ons.size
+  spec end = start + part_ons.size
 
   require end <= ons.size and keeps_paired_ons(ons, offs, new_ons)
-  require is_run(ons[start..end], offs[start..end])
+  require is_part(ons[start..end], offs[start..end])
   require if offs[start..end].sum() > 0 {
-    run_ons == ons[start..end]
+    part_ons == ons[start..end]
   } else {
-    run_ons.sum() == 0 and end == ons.size
+    part_ons.sum() == 0 and end == ons.size
   }
 
-  claim keeps_paired_ons(ons, offs, new_ons + run_ons)
+  claim keeps_paired_ons(ons, offs, new_ons + part_ons)
 
-  // A run that has offs has no ons after the last of them.
+  // A part that has offs has no ons after the last of them.
   prove every at in start..end {
     if offs[start..end].sum() > 0 and offs[at..].sum() == 0 { ons[at] == 0 }
   } by {
