@@ -71,6 +71,60 @@ fn expect_refusal(message: Str) {
   expect Log.lines == ["busload: {message}"]
 }
 
+// The example in README.md
+
+const example = """
+  route,date,departure,sequence,stop,on,off
+  7,2026-03-02,07:10,1,Depot,20,0
+  7,2026-03-02,07:10,2,Mill,10,5
+  7,2026-03-02,07:10,3,Quay,0,25
+  7,2026-03-02,08:10,1,Depot,40,0
+  7,2026-03-02,08:10,2,Mill,25,5
+  7,2026-03-02,08:10,3,Quay,0,54
+  7,2026-03-03,08:10,1,Depot,35,0
+  7,2026-03-03,08:10,2,Mill,20,5
+  7,2026-03-03,08:10,3,Quay,0,50
+  7,2026-03-04,08:10,1,Depot,45,0
+  7,2026-03-04,08:10,2,Mill,20,5
+  7,2026-03-04,08:10,3,Quay,0,20
+  """
+
+test "the example opens on its four trips" {
+  give_files([example])
+  expect screen_after().starts_with("""
+    Route 7 (1/1)  4 trips, 1 excluded (over 10%)
+    Stops 1-3 of 3         ┌Depot
+    Trip 1 of 4                ┌Mill
+                correction         ┌Quay
+    Mon  2 Mar 07:10        20  25   ·
+    Mon  2 Mar 08:10    5%  38▁ 57▁  ·
+    Tue  3 Mar 08:10        35  50   ·
+    Wed  4 Mar 08:10 ✗ 45%  25▆ 29█  ·
+    """)
+}
+
+test "in the example, t and c find the crowded 08:10" {
+  give_files([example])
+  screen = screen_after("tc")
+  expect screen.lines()[4..6] + screen.lines()[19..22] == [
+    "Mon-Fri 07:10      1/1  20  25   ·",
+    "Mon-Fri 08:10      2/3  37▁ 54▁  ·",
+    "54 aboard over 2 trips, 3% rests on corrections: Mill → Quay",
+    "Mon-Fri 08:10: averages 2 trips, and leaves out 1",
+    "2 of 2 trips crowded on this leg, and 2 of 2 anywhere",
+  ]
+}
+
+test "the example's report has that departure too" {
+  give_files([example])
+  expect_report([
+    "7,,Mon-Fri,07:10,1,Depot,1,0,20,0,20,0",
+    "7,,Mon-Fri,07:10,2,Mill,1,0,25,0,25,0",
+    "7,,Mon-Fri,08:10,1,Depot,2,1,37,3,38,0",
+    "7,,Mon-Fri,08:10,2,Mill,2,1,54,3,57,2",
+  ])
+}
+
 // The terminal
 
 test "q quits, and the terminal is put back" {
